@@ -1,0 +1,65 @@
+// The days on which a timetable applies, and their notation, as in "2027-03-01..2027-03-31
+// mon-fri".
+import time
+
+// An operating day, which is named by the date on which it starts.
+pub type Day = time.DayNumber
+
+pub type Weekday = mon | tue | wed | thu | fri | sat | sun
+
+pub data Period { first: Day, last: Day, weekdays: List<Weekday> }
+
+// An exception wins over a period that runs, in whichever order they were written.
+pub data Calendar { runs: List<Period> = [], exceptions: List<Period> = [] }
+
+pub table BadPeriod | message: Str {
+  date              | "expected a date such as 2027-03-01, or a range such as 2027-03-01..2027-03-31"
+  backward          | "the range ends before it starts"
+  weekday           | "expected weekdays such as mon-fri or sat,sun"
+  empty             | "none of these dates falls on those weekdays"
+}
+
+pub fn date(day: Day) -> time.Date { time.Date.from_day_number(day) }
+
+// Day 0 was a Thursday.
+fn weekday(day: Day) -> Weekday { Weekday.all[(day + 3).floor_mod(7)] }
+
+pub fn Period.has(self, day: Day) -> Bool { @first <= day <= @last and @weekdays.has(weekday(day)) }
+
+pub fn Calendar.has(self, day: Day) -> Bool {
+  @runs.any(period => period.has(day)) and not @exceptions.any(period => period.has(day))
+}
+
+pub fn parse_day(text: Str) -> Day? { (try time.Date.parse(text)).day_number() }
+
+// A range of weekdays may wrap around the weekend, as fri-mon does.
+fn parse_weekdays(text: Str) -> List<Weekday>? {
+  var weekdays = List<Weekday>()
+  for range in text.lower_ascii().split(',') {
+    (from, to) = range.trim().cut('-')
+    first = Int(try Weekday.from_name(from))
+    last = Int(try Weekday.from_name(to else from))
+    for step in 0..=(last - first).floor_mod(7) {
+      weekdays.push_unique(Weekday.all[(first + step) % 7])
+    }
+  }
+
+  weekdays
+}
+
+pub fn parse_period(text: Str) -> Period {
+  gap = text.find_in(ascii_set(" \t")) else text.size
+  (from, to) = text[..gap].cut_text("..")
+  first = parse_day(from) else fail BadPeriod.date
+  last = parse_day(to else from) else fail BadPeriod.date
+  if last < first { fail BadPeriod.backward }
+
+  weekdays = parse_weekdays(if gap == text.size { "mon-sun" } else { text[gap..] })
+    else fail BadPeriod.weekday
+  period = Period { first, last, weekdays }
+  for day in first..=last {
+    if period.has(day) { return period }
+  }
+
+  fail BadPeriod.empty
+}
