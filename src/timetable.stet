@@ -1,0 +1,142 @@
+// One timetable file, and how it's read. README.md describes the format.
+import ./calendar { Calendar }
+
+pub const minutes_per_day = 24 * 60
+
+// Minutes since the midnight at which the operating day starts, so 25:10 is 01:10 the next morning.
+pub type Minute = Int where 0 <= it < 2 * minutes_per_day
+
+// What a file says about one line. Without any trains, it closes the line.
+pub data Service { trains: Text = "", last_arrival: Minute = 0 }
+
+pub data Timetable {
+  name: Text,
+  priority: Int,
+  calendar: Calendar,
+  companions: List<Text>,
+  services: Map<Text, Service>,  // by the line's name
+}
+
+pub data Mistake { file: Text, row: Int?, message: Text }
+
+pub Mistake is Shown {
+  fn text(self) -> Text {
+    if @row is some(row) { "{@file}:{row}: {@message}" } else { "{@file}: {@message}" }
+  }
+}
+
+data Refusal { message: Text }
+
+// The part of a file that has been read so far.
+data Draft {
+  priority: Int? = none,
+  calendar: Calendar = Calendar {},
+  companions: List<Text> = [],
+  services: Map<Text, Service> = Map(),
+  current_line: Text? = none,
+}
+
+fn parse_time(text: Str) -> Minute? {
+  (hours, some(minutes)) = text.cut(':') else return none
+  if hours.size > 2 or minutes.size != 2 { return none }
+  minute = try minutes.parse_digits(10)
+  if minute >= 60 { return none }
+  Minute.of((try hours.parse_digits(10)) * 60 + minute)
+}
+
+// A train stays with the day on which it starts, so one from 23:48 to 00:39 arrives at 24:39.
+fn arrival_minute(departure: Minute, written: Minute) -> Minute? {
+  claim if result is some(arrival) {
+    arrival >= departure and arrival % minutes_per_day == written % minutes_per_day
+  }
+
+  midnights = max(departure - written, 0).ceil_div(minutes_per_day)
+  Minute.of(written + midnights * minutes_per_day)
+}
+
+// Reads "NUMBER DEPARTURE ARRIVAL", which any text may follow, and returns the arrival.
+fn parse_train(text: Str) -> Minute {
+  [_, from, to, ..] = text.words().list()
+    else fail Refusal { message: "expected a train's number, departure and arrival" }
+  (some(departure), some(arrival)) = (parse_time(from), parse_time(to))
+    else fail Refusal { message: "expected times from 00:00 to 47:59" }
+  arrival_minute(departure, arrival)
+    else fail Refusal { message: "the train has to arrive by the end of the next day" }
+}
+
+// A line's name becomes a file's name. It's kept in capitals, or s1 and S1 would be two lines.
+fn parse_line_name(text: Str) -> Text? {
+  is_valid = text.bytes.all(byte => byte.is_letter() or byte.is_digit() or byte is '-' | '_' | '.')
+  if is_valid and not text.is_empty() and not text.starts_with(".") {
+    text.upper_ascii()
+  } else {
+    none
+  }
+}
+
+fn Draft.set_priority(edit self, text: Str) {
+  if @priority is not none { fail Refusal { message: "the file already has a priority" } }
+  priority = text.to_int() else fail Refusal { message: "expected a whole number" }
+  @priority = priority
+}
+
+fn Draft.start_line(edit self, text: Str) {
+  line = parse_line_name(text)
+    else fail Refusal { message: "expected one line's name, such as S1, IC61 or EV-S1" }
+  if @services.has(line) { fail Refusal { message: "the file already has line {line}" } }
+  @services[line] = Service {}
+  @current_line = line
+}
+
+fn Draft.add_train(edit self, text: Str) {
+  line = @current_line else fail Refusal { message: "a train has to come after its line" }
+  arrival = parse_train(text)
+  edit service = @services.get(line) else panic("the current line has a service")
+  service.trains.add("train {text}\n")
+  service.last_arrival = max(service.last_arrival, arrival)
+}
+
+fn Draft.add_row(edit self, row: Str) {
+  if row.starts_with("#") { return }
+  keyword = row.words().first() else return
+  rest = row.trim_prefix(keyword).trim()
+  match keyword {
+    "priority" => @set_priority(rest)
+    "runs" => @calendar.runs.push(calendar.parse_period(rest))
+    "except" => @calendar.exceptions.push(calendar.parse_period(rest))
+    "requires" if rest.is_empty() => fail Refusal { message: "expected a file's name" }
+    "requires" => @companions.push_unique(rest)
+    "line" => @start_line(rest)
+    "train" => @add_train(rest)
+    else => fail Refusal { message: "expected priority, runs, except, requires, line or train" }
+  }
+}
+
+fn lacks(file: Str, keyword: Str) -> Mistake {
+  Mistake { file, row: none, message: "the file has no \"{keyword}\" row" }
+}
+
+pub fn parse(name: Str, text: Str) -> Timetable {
+  var draft = Draft {}
+  for index, row in text.trim_prefix("\u{feff}").lines() {
+    draft.add_row(row.trim()) catch e {
+      message: Text = match e {
+        Refusal(refusal) => refusal.message
+        calendar.BadPeriod(problem) => problem.message
+      }
+
+      fail Mistake { file: name, row: index + 1, message }
+    }
+  }
+
+  priority = draft.priority else fail lacks(name, "priority")
+  if draft.calendar.runs.is_empty() { fail lacks(name, "runs") }
+  if draft.services.is_empty() { fail lacks(name, "line") }
+  Timetable {
+    name,
+    priority,
+    calendar: draft.calendar,
+    companions: draft.companions,
+    services: draft.services,
+  }
+}
