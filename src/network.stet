@@ -102,3 +102,13 @@ pub fn Network.leaders(self, line: Text, day: Day) -> List<FileId> {
   top = candidates.map(id => @files[id].priority).max() else return []
   candidates.filter(id => @files[id].priority == top)
 }
+
+pub fn Network.find(self, name: Str) -> FileId? {
+  claim if result is some(id) {
+    id < @files.size and @files[id].name == name
+  } else {
+    every file in @files { file.name != name }
+  }
+
+  @files.find_where(file => file.name == name)
+}

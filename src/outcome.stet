@@ -6,9 +6,14 @@ pub data Assignment { line: Text, file: FileId }
 
 pub data Clash { line: Text, files: List<FileId> }
 
+// A companion that a governing file requires, and that doesn't apply.
+pub data Shortfall { file: FileId, companion: Text, reason: Absence }
+
+pub type Absence = no_such_file | not_in_calendar | displaced(line: Text)
+
 pub type Outcome =
   | governed(List<Assignment>)  // It's empty if no line runs.
-  | blocked(clashes: List<Clash>)
+  | blocked(clashes: List<Clash>, shortfalls: List<Shortfall>)
 
 spec fn is_idle(network: Network, line: Text, day: Day) -> Bool {
   every id in 0..network.files.size { not network.covers(id, line, day) }
@@ -38,12 +43,27 @@ pub spec fn is_complete(network: Network, assignments: [Assignment], day: Day) -
     }
 }
 
+// There's a file of this name, and it governs all of its lines.
+pub spec fn applies(network: Network, name: Text, day: Day) -> Bool {
+  network.find(name) is some(id)
+    and network.files[id].calendar.has(day)
+    and every line, _ in network.files[id].services { network.governs(id, line, day) }
+}
+
+pub spec fn has_companions(network: Network, id: Int, day: Day) -> Bool {
+  0 <= id < network.files.size
+    and every name in network.files[id].companions { applies(network, name, day) }
+}
+
 type Ruling = idle | governed(FileId) | contested(List<FileId>)
 
 fn rule_on(network: Network, line: Text, day: Day) -> Ruling {
   claim if result is :idle { is_idle(network, line, day) }
   claim if result is :governed(id) { network.governs(id, line, day) }
   claim if result is :contested(_) { is_contested(network, line, day) }
+  claim every id in 0..network.files.size {
+    if network.governs(id, line, day) { result is :governed(file) and file == id }
+  }
 
   leaders = network.leaders(line, day)
   match leaders {
@@ -78,9 +98,69 @@ fn assign(network: Network, day: Day) -> (List<Assignment>, List<Clash>) {
   (assignments, clashes)
 }
 
+fn absence(network: Network, companion: Text, day: Day) -> Absence? {
+  claim (result is none) == applies(network, companion, day)
+
+  id = network.find(companion) else return :no_such_file
+  if not network.files[id].calendar.has(day) { return :not_in_calendar }
+  for line, _ in network.files[id].services {
+    if rule_on(network, line, day) != :governed(id) { return :displaced(line) }
+  }
+
+  none
+}
+
+// A companion that applies is among the governing files, so its own companions are checked too.
+fn find_shortfalls(network: Network, governing: [FileId], day: Day) -> List<Shortfall> {
+  proved require every file in governing { file < network.files.size }
+  claim if result.is_empty() {
+    every file in governing { has_companions(network, file, day) }
+  }
+
+  claim every each in result {
+    governing.has(each.file) and not has_companions(network, each.file, day)
+  }
+
+  var shortfalls = List<Shortfall>()
+  for file in governing {
+    for companion in network.files[file].companions {
+      if absence(network, companion, day) is some(reason) {
+        shortfalls.push_unique(Shortfall { file, companion, reason })
+      }
+    }
+  }
+
+  shortfalls
+}
+
 pub fn decide(network: Network, day: Day) -> Outcome {
   claim if result is :governed(assignments) { is_complete(network, assignments, day) }
 
+  // A change never appears without its companions.
+  claim if result is :governed(assignments) {
+    every each in assignments { has_companions(network, each.file, day) }
+  }
+
+  // A tie blocks the day.
+  claim every line: Text {
+    if is_contested(network, line, day) { result is :blocked(_, _) }
+  }
+
+  // No day is blocked without a reason, and each reason is true.
+  claim if result is :blocked(clashes, shortfalls) {
+    clashes.size + shortfalls.size > 0
+      and every clash in clashes { is_contested(network, clash.line, day) }
+      and every each in shortfalls {
+        not has_companions(network, each.file, day)
+          and any line: Text { network.governs(each.file, line, day) }
+      }
+  }
+
   (assignments, clashes) = assign(network, day)
-  if clashes.is_empty() { :governed(assignments) } else { :blocked(clashes) }
+  shortfalls = find_shortfalls(network, assignments.map(each => each.file), day)
+  if clashes.is_empty() and shortfalls.is_empty() {
+    :governed(assignments)
+  } else {
+    :blocked(clashes, shortfalls)
+  }
 }
