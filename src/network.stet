@@ -112,3 +112,12 @@ pub fn Network.find(self, name: Str) -> FileId? {
 
   @files.find_where(file => file.name == name)
 }
+
+pub fn Network.ids(self) -> List<FileId> {
+  claim every id in result { id < @files.size }
+  claim every id in 0..@files.size { result.has(id) }
+
+  var ids = List<FileId>()
+  for id in 0..@files.size { ids.push(id) }
+  ids
+}

@@ -20,7 +20,7 @@ spec fn is_idle(network: Network, line: Text, day: Day) -> Bool {
 }
 
 // The line runs, but no file outranks all the others.
-pub spec fn is_contested(network: Network, line: Text, day: Day) -> Bool {
+spec fn is_contested(network: Network, line: Text, day: Day) -> Bool {
   any a in 0..network.files.size {
     any b in 0..network.files.size {
       a != b and network.leads(a, line, day) and network.leads(b, line, day)
@@ -29,7 +29,7 @@ pub spec fn is_contested(network: Network, line: Text, day: Day) -> Bool {
 }
 
 // Each running line is listed once, with the file that governs it, and no other line is listed.
-pub spec fn is_complete(network: Network, assignments: [Assignment], day: Day) -> Bool {
+spec fn is_complete(network: Network, assignments: [Assignment], day: Day) -> Bool {
   every each in assignments { network.governs(each.file, each.line, day) }
     and every i in 0..assignments.size {
       every j in 0..i { assignments[j].line != assignments[i].line }
@@ -44,13 +44,13 @@ pub spec fn is_complete(network: Network, assignments: [Assignment], day: Day) -
 }
 
 // There's a file of this name, and it governs all of its lines.
-pub spec fn applies(network: Network, name: Text, day: Day) -> Bool {
+spec fn applies(network: Network, name: Text, day: Day) -> Bool {
   network.find(name) is some(id)
     and network.files[id].calendar.has(day)
     and every line, _ in network.files[id].services { network.governs(id, line, day) }
 }
 
-pub spec fn has_companions(network: Network, id: Int, day: Day) -> Bool {
+spec fn has_companions(network: Network, id: Int, day: Day) -> Bool {
   0 <= id < network.files.size
     and every name in network.files[id].companions { applies(network, name, day) }
 }
@@ -133,27 +133,27 @@ fn find_shortfalls(network: Network, governing: [FileId], day: Day) -> List<Shor
   shortfalls
 }
 
-pub fn decide(network: Network, day: Day) -> Outcome {
-  claim if result is :governed(assignments) { is_complete(network, assignments, day) }
-
-  // A change never appears without its companions.
-  claim if result is :governed(assignments) {
-    every each in assignments { has_companions(network, each.file, day) }
-  }
-
-  // A tie blocks the day.
-  claim every line: Text {
-    if is_contested(network, line, day) { result is :blocked(_, _) }
-  }
-
-  // No day is blocked without a reason, and each reason is true.
-  claim if result is :blocked(clashes, shortfalls) {
-    clashes.size + shortfalls.size > 0
+pub spec fn is_right(network: Network, decided: Outcome, day: Day) -> Bool {
+  match decided {
+    // Each running line has exactly one file, and no change appears without its companions.
+    :governed(assignments) => is_complete(network, assignments, day)
+      and every each in assignments { has_companions(network, each.file, day) }
+    // No day is blocked without a reason, and each reason is true.
+    :blocked(clashes, shortfalls) => clashes.size + shortfalls.size > 0
       and every clash in clashes { is_contested(network, clash.line, day) }
       and every each in shortfalls {
         not has_companions(network, each.file, day)
           and any line: Text { network.governs(each.file, line, day) }
       }
+  }
+}
+
+pub fn decide(network: Network, day: Day) -> Outcome {
+  claim is_right(network, result, day)
+
+  // A tie blocks the day.
+  claim every line: Text {
+    if is_contested(network, line, day) { result is :blocked(_, _) }
   }
 
   (assignments, clashes) = assign(network, day)

@@ -1,4 +1,4 @@
-// Decides all the remaining days, and groups those that are the same.
+// Decides all the remaining days, groups those that are the same, and finds the files to retire.
 import zone
 import ./calendar { Day }
 import ./network { FileId, Network }
@@ -57,19 +57,124 @@ fn remaining_days(files: [Timetable], first: Day) -> List<Day> {
 
 pub type Groups = Map<Outcome, List<Day>>
 
-// Days that are the same share a group, since a Map has each outcome only once.
-pub fn group_days(network: Network, first: Day) -> Groups {
-  claim every decided, days in result {
-    every day in days { day >= first and decided == outcome.decide(network, day) }
-  }
-
-  claim every day: Day {
+spec fn has_every_day(network: Network, groups: Groups, first: Day) -> Bool {
+  every day: Day {
     every file in network.files {
       if day >= first and file.calendar.has(day) {
-        any _, days in result { days.has(day) }
+        any _, days in groups { days.has(day) }
+      }
+    }
+  }
+}
+
+spec fn is_right(network: Network, groups: Groups, first: Day) -> Bool {
+  every decided, days in groups {
+    every day in days { day >= first and outcome.is_right(network, decided, day) }
+  }
+}
+
+// Assignments are always in the order of the network's lines, so equal days have equal outcomes.
+fn group_days(network: Network, first: Day) -> Groups {
+  claim has_every_day(network, result, first)
+  claim is_right(network, result, first)
+
+  remaining = remaining_days(network.files, first)
+  var groups: Groups = Map()
+  for at, day in remaining {
+    invariant every done in remaining[..at] {
+      any _, days in groups { days.has(done) }
+    }
+
+    groups.get_or_insert(outcome.decide(network, day), []).push(day)
+  }
+
+  groups
+}
+
+// Whoever mends a blocked day may need any file that has it in its calendar, or their companions.
+fn involved_files(network: Network, days: [Day]) -> List<FileId> {
+  claim every id, file in network.files {
+    every day in days {
+      if file.calendar.has(day) { result.has(id) }
+    }
+  }
+
+  running = network.ids().filter(id => days.any(day => network.files[id].calendar.has(day)))
+  companions =
+    running.flat_map(id => network.files[id].companions.filter_map(name => network.find(name)))
+  running + companions
+}
+
+spec fn is_unused(network: Network, id: FileId, decided: Outcome, days: [Day]) -> Bool {
+  id < network.files.size and match decided {
+    :governed(assignments) => every each in assignments { each.file != id }
+    :blocked(_, _) => every day in days { not network.files[id].calendar.has(day) }
+  }
+}
+
+fn needed_files(network: Network, decided: Outcome, days: [Day]) -> List<FileId> {
+  claim every id in 0..network.files.size {
+    result.has(id) or is_unused(network, id, decided, days)
+  }
+
+  match decided {
+    :governed(assignments) => assignments.map(each => each.file)
+    :blocked(_, _) => involved_files(network, days)
+  }
+}
+
+fn unneeded_files(network: Network, groups: Groups) -> List<FileId> {
+  claim every id in result {
+    id < network.files.size
+      and every decided, days in groups { is_unused(network, id, decided, days) }
+  }
+
+  var needed = Set<FileId>()
+  for decided, days in groups { needed.extend(needed_files(network, decided, days)) }
+  network.ids().filter(id => not needed.has(id))
+}
+
+proof fn unused_never_leads(
+  network: Network,
+  groups: Groups,
+  first: Day,
+  id: FileId,
+  line: Text,
+  day: Day,
+) {
+  require has_every_day(network, groups, first), is_right(network, groups, first)
+  require every decided, days in groups { is_unused(network, id, decided, days) }
+  claim day < first or not network.leads(id, line, day)
+}
+
+pub data Plan { first_day: Day, groups: Groups, retired: List<FileId> }
+
+pub fn Plan.new(network: Network, first_day: Day) -> Plan {
+  claim has_every_day(network, result.groups, first_day)
+    and is_right(network, result.groups, first_day)
+
+  // A retired file doesn't govern any line on any remaining day, or tie for one.
+  claim every id in result.retired {
+    every day: Day {
+      every line: Text {
+        if day >= first_day { not network.leads(id, line, day) }
       }
     }
   }
 
-  remaining_days(network.files, first).group_by(day => outcome.decide(network, day))
+  groups = group_days(network, first_day)
+  retired = unneeded_files(network, groups)
+  prove every id in retired {
+    every day: Day {
+      every line: Text { day < first_day or not network.leads(id, line, day) }
+    }
+  } by {
+    unused_never_leads(network, groups, first_day, id, line, day)
+  }
+
+  Plan { first_day, groups, retired }
+}
+
+pub fn Plan.has_blocked_days(self) -> Bool {
+  @groups.any((decided, _) => decided is :blocked(_, _))
 }
