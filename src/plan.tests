@@ -53,3 +53,95 @@ test "a blocked day keeps its outranked files, and a companion with the wrong da
   ]
   expect retired_names(files, 2) == ["old"]
 }
+
+// A small world, in which files often overlap, tie and require each other.
+type SmallDay = Int where 1 <= it <= 4
+type SmallNumber = Int where 0 <= it <= 3
+
+table Lines | names: Str {
+  a         | "A"
+  b         | "B"
+  both      | "B A"
+  bus       | "C"
+}
+
+data SmallFile {
+  priority: SmallNumber,
+  lines: Lines,
+  first: SmallDay,
+  last: SmallDay,
+  requires: SmallNumber?,
+} where first <= last
+
+type World = List<SmallFile> where it.size <= 6
+
+fn network_of(world: World, without: [FileId]) -> Network {
+  var files = List<Timetable>()
+  for id, file in world {
+    if without.has(id) { continue }
+    requires = if file.requires is some(other) { "{other}" } else { "" }
+    files.push(sample("{id}", file.priority, file.lines.names, file.first, file.last, requires))
+  }
+
+  Network(files)
+}
+
+// The spec's rules for one day. Gives each line's file, or none if the day is blocked.
+fn model(world: World, day: Int) -> Map<Text, Text>? {
+  var governors = Map<Text, Text>()
+  for line in ["A", "B", "C"] {
+    for priority in reverse 0..4 {
+      for id, file in world {
+        if file.priority == priority
+            and file.first <= day <= file.last
+            and file.lines.names.contains(line) {
+          if governors.has(line) { return none }
+          governors[line] = "{id}"
+        }
+      }
+
+      if governors.has(line) { break }
+    }
+  }
+
+  for id, file in world {
+    if governors.values().has("{id}") and file.requires is some(other) {
+      companion = try world.get(other)
+      if companion.lines.names.words().any(line => governors.get(line) != "{other}") { return none }
+    }
+  }
+
+  governors
+}
+
+fn planned(network: Network, day: Int) -> Map<Text, Text>? {
+  for decided, days in Plan(network, march(2)).groups {
+    if not days.has(march(day)) { continue }
+    :governed(assignments) = decided else return none
+    return Map.of(assignments, each => (each.line, network.files[each.file].name))
+  }
+
+  Map<Text, Text>()
+}
+
+test "the plan matches a model, both before and after its files are retired" (world: World) {
+  network = network_of(world, [])
+  plan = Plan(network, march(2))
+  afterward = network_of(world, plan.retired)
+  for day in 2..=4 {
+    expect planned(network, day) == model(world, day)
+    expect planned(afterward, day) == model(world, day)
+    if model(world, day) is none or model(world, day) == Map<Text, Text>() { continue }
+    for other in 2..=4 {
+      is_shared = plan.groups.any((_, days) => days.has(march(day)) and days.has(march(other)))
+      expect is_shared == (model(world, day) == model(world, other))
+    }
+  }
+
+  expect Plan(afterward, march(2)).retired.is_empty()
+  if plan.has_blocked_days() { return }
+  for id in 0..world.size {
+    governs = [2, 3, 4].any(day => model(world, day) is some(files) and files.values().has("{id}"))
+    expect plan.retired.has(id) == not governs
+  }
+}
