@@ -63,3 +63,53 @@ pub fn parse_period(text: Str) -> Period {
 
   fail BadPeriod.empty
 }
+
+// Writes runs of three or more as ranges, as in "mon-wed,sat,sun".
+fn weekdays_text(weekdays: [Weekday]) -> Text {
+  var parts = List<Text>()
+  for run in Weekday.all.split_where(each => not weekdays.has(each)) {
+    if run.size >= 3 {
+      parts.push("{run[0].name}-{run[run.size - 1].name}")
+    } else {
+      for each in run { parts.push(each.name) }
+    }
+  }
+
+  parts.join(",")
+}
+
+pub Period is Shown {
+  fn text(self) -> Text {
+    dates = if @first == @last { "{date(@first)}" } else { "{date(@first)}..{date(@last)}" }
+    for day in @first..=min(@last, @first + 6) {
+      if not @has(day) { return "{dates} {weekdays_text(@weekdays)}" }
+    }
+
+    dates
+  }
+}
+
+fn Period.would_gain_day_before(self, next: Day) -> Bool {
+  for day in @last + 1..next {
+    if @weekdays.has(weekday(day)) { return true }
+  }
+
+  false
+}
+
+// Returns a short list of periods that has exactly these days, which have to be in order.
+pub fn summarize(days: [Day]) -> List<Period> {
+  require days.is_sorted()
+
+  var weekdays = List<Weekday>(), periods = List<Period>()
+  for day in days { weekdays.push_unique(weekday(day)) }
+  for day in days {
+    if edit periods.last() is some(period) and not period.would_gain_day_before(day) {
+      period.last = day
+    } else {
+      periods.push(Period { first: day, last: day, weekdays })
+    }
+  }
+
+  periods
+}

@@ -42,3 +42,22 @@ test "mistakes in a period are refused" {
 test "weekdays agree with the library's" (day: Day) {
   expect Int(weekday(day)) + 1 == date(day).weekday()
 }
+
+type MarchDay = Int where 1 <= it <= 31
+
+fn summary(days: [Int]) -> List<Text> {
+  in_march: List<Day> = days.map(day => day_of("2027-03-{day.zero_pad(2)}"))
+  summarize(in_march).map(period => period.text())
+}
+
+test "days are summarized in the notation of calendars" {
+  expect summary([5]) == ["2027-03-05"]
+  expect summary([5, 6, 7]) == ["2027-03-05..2027-03-07"]
+  expect summary([6, 7, 13, 14, 27]) == ["2027-03-06..2027-03-14 sat,sun", "2027-03-27"]
+  expect summary([1, 2, 3, 5, 8]) == ["2027-03-01..2027-03-08 mon-wed,fri"]
+}
+
+test "a summary reads back as the same days" (chosen: List<MarchDay>) {
+  days = Set.of(chosen).map(day => Int(day)).sorted()
+  expect days_in_march(Calendar { runs: summary(days).map(text => parse_period(text)) }) == days
+}
