@@ -81,11 +81,12 @@ fn weekdays_text(weekdays: [Weekday]) -> Text {
 pub Period is Shown {
   fn text(self) -> Text {
     dates = if @first == @last { "{date(@first)}" } else { "{date(@first)}..{date(@last)}" }
+    var used = List<Weekday>(), has_gaps = false
     for day in @first..=min(@last, @first + 6) {
-      if not @has(day) { return "{dates} {weekdays_text(@weekdays)}" }
+      if @has(day) { used.push(weekday(day)) } else { has_gaps = true }
     }
 
-    dates
+    if has_gaps { "{dates} {weekdays_text(used)}" } else { dates }
   }
 }
 

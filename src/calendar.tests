@@ -54,6 +54,7 @@ test "days are summarized in the notation of calendars" {
   expect summary([5]) == ["2027-03-05"]
   expect summary([5, 6, 7]) == ["2027-03-05..2027-03-07"]
   expect summary([6, 7, 13, 14, 27]) == ["2027-03-06..2027-03-14 sat,sun", "2027-03-27"]
+  expect summary([5, 8, 25]) == ["2027-03-05..2027-03-08 mon,fri", "2027-03-25"]
   expect summary([1, 2, 3, 5, 8]) == ["2027-03-01..2027-03-08 mon-wed,fri"]
 }
 
