@@ -5,15 +5,18 @@ import system
 import tzdata
 import zone
 import ./daily_sets
+import ./day_links
 import ./network { Network }
 import ./plan { Plan }
 import ./preview
+import ./set_folders
 import ./sources
 import ./timetable
 
 // Builds each operating day's folder from the files in DIR/timetables.
 type Command =
   | preview(dir: cli.File, PreviewOptions)  // show the daily sets, and change nothing
+  | apply(dir: cli.File)                    // show them, and then link the days
 
 data PreviewOptions {
   at: zone.LocalTime?,  // a Swiss time to use in place of now, such as 2027-03-06T00:30
@@ -43,9 +46,31 @@ fn run_preview(dir: Path, at: zone.LocalTime?) -> Plan {
   planned
 }
 
+fn run_apply(dir: Path) -> Plan {
+  // No day is linked until its set is on the disk.
+  claim before day_links.apply(_, _) { set_folders.provide returned _ }
+
+  top = io.Folder.open_to_edit(dir)
+  _lock = top.lock()
+  network = Network(sources.load(top))
+  planned = Plan(network, plan.first_remaining_day(network.files, swiss_time()))
+  sets = daily_sets.of_plan(network, planned)
+  changes =
+    day_links.changes(day_links.read_targets(top, planned.first_day), sets, planned.first_day)
+  for row in preview.rows(network, planned, sets) { say(row) }
+
+  set_folders.provide(top, network, sets)
+  day_links.apply(top, changes)
+  linked = changes.count(change => change.target is not none)
+  say("")
+  say("Linked {linked.with_noun("day", "days")}, and unlinked {changes.size - linked}.")
+  planned
+}
+
 fn run(command: Command) -> Plan {
   match command {
     :preview(dir, options) => run_preview(dir.path(), options.at)
+    :apply(dir) => run_apply(dir.path())
   }
 }
 
@@ -55,6 +80,7 @@ fn main() -> u8 {
     message: Text = match e {
       io.Error(failure) => failure.unquoted()
       timetable.Mistake(mistake) => mistake.text()
+      day_links.NotALink(entry) => "{entry.path}: isn't a link, so move it away first"
     }
 
     return io.report(exit_failed, "dayfolders: {system.unquoted_line(message)}")

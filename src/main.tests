@@ -1,6 +1,9 @@
 // These tests run the real main on a simulated machine. Its clock starts on Monday 2027-03-01, at
 // 10:00 in Switzerland.
-import server/scenarios { CommandResult, move_clock, run_command, write_file }
+import file_details
+import server/scenarios {
+  CommandResult, main_host, move_clock, read_file, remove_file, run_command, write_file,
+}
 
 const regular = """
   priority 0
@@ -112,5 +115,109 @@ test "input that can't be read exits with 2" with scenarios {
     expect run_command("preview net --at noon").exit_code == 2
     write_file("net/timetables/typo", "priority 1\npriority 2")
     expect run_command("preview net") == failure("typo:2: the file already has a priority")
+  })
+}
+
+const regular_s1 = "# from regular\nline S1\ntrain 1 23:46 00:18 Bern - Thun\n"
+const regular_s3 = "# from regular\nline S3\ntrain 3 05:30 06:08\n"
+const regular_day = "S1.txt\n{regular_s1}S3.txt\n{regular_s3}"
+
+const works_day = "EV1.txt\n# from bus\nline EV1\ntrain 9 28:50 05:30\n"
+  + "S1.txt\n# from works\nline S1\nS3.txt\n{regular_s3}"
+
+fn names_in(folder: Path) -> List<Text> { main_host().run_function(() => io.list_names(folder)) }
+
+fn link_of(day: Int) -> Text? {
+  main_host().run_function(() => {
+    target = file_details.link_target(
+      "net/days/2027-03-0{day}"
+    ) catch io.Error { reason: :missing, .. } {
+      return none
+    }
+
+    target.utf8()
+  })
+}
+
+// The names and contents of the files that a reader finds for this day of March.
+fn published(day: Int) -> Text? {
+  set = (try link_of(day)).trim_prefix("../sets/")
+  var listing = ""
+  for name in names_in("net/sets/{set}") {
+    // read_file would find a hard-linked file under only one of its names.
+    contents = main_host().run_function(() => io.read_text("net/sets/{set}/{name}"))
+    listing.add("{name}\n{contents}")
+  }
+
+  listing
+}
+
+fn expect_apply(exit_code: Int = 0) {
+  outcome = run_command("apply net")
+  expect (outcome.exit_code, outcome.stderr) == (exit_code, "")
+}
+
+test "apply links each day, and identical days share a folder" with scenarios {
+  with_tool(() => {
+    expect run_command("apply net")
+      == CommandResult { stdout: "{example_preview}\nLinked 3 days, and unlinked 0.\n" }
+    expect names_in("net/days") == ["2027-03-01", "2027-03-02", "2027-03-03"]
+    expect published(1) == regular_day
+    expect published(2) == works_day
+    expect link_of(3) == link_of(1)
+    expect run_command("apply net").stdout.ends_with("\nLinked 0 days, and unlinked 0.\n")
+  })
+}
+
+test "a day loses its link when it's blocked, or when no line runs any more" with scenarios {
+  with_tool(() => {
+    expect_apply()
+    remove_file("net/timetables/bus")
+    write_file("net/timetables/regular", regular.replace("03-03", "03-02"))
+    expect_apply(exit_code: 1)
+    expect names_in("net/days") == ["2027-03-01"]
+
+    write_file("net/timetables/bus", bus)
+    expect_apply()
+    expect published(2) == works_day
+  })
+}
+
+test "an edit changes the remaining days, and not the past ones" with scenarios {
+  with_tool(() => {
+    expect_apply()
+    move_clock(24h)
+    write_file("net/timetables/regular", regular.replace("05:30", "05:31"))
+    expect_apply()
+    expect published(1) == regular_day
+    expect published(3) == regular_day.replace("05:30", "05:31")
+  })
+}
+
+test "a set that was changed by hand is rebuilt" with scenarios {
+  (removed, added) = each(("S1.txt", "S1.txt"), ("S1.txt", "S9.txt"), ("", "S1 copy.txt"))
+  with_tool(() => {
+    expect_apply()
+    set = (link_of(1) else panic("it was linked")).replace("..", "net")
+    if removed != "" { remove_file("{set}/{removed}") }
+    write_file("{set}/{added}", "wrong")
+    expect_apply()
+    expect published(1) == regular_day
+    expect published(2) == works_day
+  })
+}
+
+test "nothing is changed if a file has a mistake, or a folder is in a link's place" with scenarios {
+  with_tool(() => {
+    write_file("net/timetables/typo", "")
+    expect run_command("apply net") == failure(`typo: the file has no "priority" row`)
+    expect names_in("net") == ["timetables"]
+
+    remove_file("net/timetables/typo")
+    write_file("net/days/2027-03-02/mine", "by hand")
+    expect run_command("apply net")
+      == failure("net/days/2027-03-02: isn't a link, so move it away first")
+    expect names_in("net/days") == ["2027-03-02"]
+    expect read_file("net/days/2027-03-02/mine") == "by hand"
   })
 }
