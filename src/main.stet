@@ -16,7 +16,7 @@ import ./timetable
 // Builds each operating day's folder from the files in DIR/timetables.
 type Command =
   | preview(dir: cli.File, PreviewOptions)  // show the daily sets, and change nothing
-  | apply(dir: cli.File)                    // show them, and then link the days
+  | apply(dir: cli.File)                    // show them, link the days and shelve unused files
 
 data PreviewOptions {
   at: zone.LocalTime?,  // a Swiss time to use in place of now, such as 2027-03-06T00:30
@@ -50,6 +50,9 @@ fn run_apply(dir: Path) -> Plan {
   // No day is linked until its set is on the disk.
   claim before day_links.apply(_, _) { set_folders.provide returned _ }
 
+  // No file is shelved until the days are linked.
+  claim before sources.shelve(_, _, _) { day_links.apply returned _ }
+
   top = io.Folder.open_to_edit(dir)
   _lock = top.lock()
   network = Network(sources.load(top))
@@ -64,6 +67,8 @@ fn run_apply(dir: Path) -> Plan {
   linked = changes.count(change => change.target is not none)
   say("")
   say("Linked {linked.with_noun("day", "days")}, and unlinked {changes.size - linked}.")
+  sources.shelve(top, network, planned)
+  say("Shelved {planned.retired.size.with_noun("file", "files")}.")
   planned
 }
 
@@ -80,6 +85,7 @@ fn main() -> u8 {
     message: Text = match e {
       io.Error(failure) => failure.unquoted()
       timetable.Mistake(mistake) => mistake.text()
+      sources.EditedMeanwhile(_) => "the timetables changed during the run, so run it again"
       day_links.NotALink(entry) => "{entry.path}: isn't a link, so move it away first"
     }
 

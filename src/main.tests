@@ -159,13 +159,16 @@ fn expect_apply(exit_code: Int = 0) {
 
 test "apply links each day, and identical days share a folder" with scenarios {
   with_tool(() => {
-    expect run_command("apply net")
-      == CommandResult { stdout: "{example_preview}\nLinked 3 days, and unlinked 0.\n" }
+    expect run_command("apply net") == CommandResult {
+      stdout: "{example_preview}\nLinked 3 days, and unlinked 0.\nShelved 1 file.\n",
+    }
+
     expect names_in("net/days") == ["2027-03-01", "2027-03-02", "2027-03-03"]
     expect published(1) == regular_day
     expect published(2) == works_day
     expect link_of(3) == link_of(1)
-    expect run_command("apply net").stdout.ends_with("\nLinked 0 days, and unlinked 0.\n")
+    expect run_command("apply net").stdout
+      .ends_with("\nLinked 0 days, and unlinked 0.\nShelved 0 files.\n")
   })
 }
 
@@ -219,5 +222,29 @@ test "nothing is changed if a file has a mistake, or a folder is in a link's pla
       == failure("net/days/2027-03-02: isn't a link, so move it away first")
     expect names_in("net/days") == ["2027-03-02"]
     expect read_file("net/days/2027-03-02/mine") == "by hand"
+  })
+}
+
+test "a change is shelved only after its last bus, and its day can still be read" with scenarios {
+  with_tool(() => {
+    move_clock(43h + 15m)  // It's 05:15 on March 3, and the bus of March 2 arrives at 05:30.
+    expect_apply()
+    expect names_in("net/shelf") == ["carnival"]
+    move_clock(20m)
+    expect_apply()
+    expect names_in("net/timetables") == ["regular"]
+    expect read_file("net/shelf/works") == works
+    expect published(2) == works_day
+  })
+}
+
+test "nothing on the shelf is overwritten" with scenarios {
+  with_tool(() => {
+    write_file("net/shelf/carnival", "2025")
+    write_file("net/shelf/carnival.2", "2026")
+    expect_apply()
+    expect read_file("net/shelf/carnival") == "2025"
+    expect read_file("net/shelf/carnival.2") == "2026"
+    expect read_file("net/shelf/carnival.3") == carnival
   })
 }

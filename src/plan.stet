@@ -149,18 +149,21 @@ proof fn unused_never_leads(
 
 pub data Plan { first_day: Day, groups: Groups, retired: List<FileId> }
 
-pub fn Plan.new(network: Network, first_day: Day) -> Plan {
-  claim has_every_day(network, result.groups, first_day)
-    and is_right(network, result.groups, first_day)
-
-  // A retired file doesn't govern any line on any remaining day, or tie for one.
-  claim every id in result.retired {
+// A retired file doesn't govern any line on any remaining day, or tie for one.
+pub spec fn Plan.retires_safely(self, network: Network) -> Bool {
+  every id in @retired {
     every day: Day {
       every line: Text {
-        if day >= first_day { not network.leads(id, line, day) }
+        if day >= @first_day { not network.leads(id, line, day) }
       }
     }
   }
+}
+
+pub fn Plan.new(network: Network, first_day: Day) -> Plan {
+  claim has_every_day(network, result.groups, first_day)
+    and is_right(network, result.groups, first_day)
+  claim result.first_day == first_day and result.retires_safely(network)
 
   groups = group_days(network, first_day)
   retired = unneeded_files(network, groups)

@@ -1,8 +1,13 @@
-// The schedulers' own files, in timetables/.
+// The schedulers' own files, in timetables/, and the shelf to which they retire.
 import io
+import ./network { Network }
+import ./plan { Plan }
 import ./timetable { Timetable }
 
 const folder = "timetables"
+const shelf = "shelf"
+
+pub data EditedMeanwhile {}
 
 // Hidden files and editors' backups are skipped. Anything else has to be a timetable, since a
 // change that was silently left out would publish the wrong trains.
@@ -12,4 +17,29 @@ pub fn load(top: io.Folder) -> List<Timetable> {
   top.list_names(folder)
     .filter(name => not is_skipped(name))
     .map(name => timetable.parse(name, top.read_text("{folder}/{name}")))
+}
+
+// If the shelf already has the name, the file becomes NAME.2, NAME.3 and so on.
+fn move_to_shelf(top: io.Folder, name: Str) {
+  var place = "{shelf}/{name}", number = 1
+  while top.exists(place) {
+    number += 1
+    place = "{shelf}/{name}.{number}"
+  }
+
+  top.rename_new("{folder}/{name}", place)
+}
+
+pub fn shelve(top: io.Folder, network: Network, plan: Plan) {
+  proved require plan.retires_safely(network)
+
+  // Nothing is removed or replaced.
+  claim never uses files except [files.read, io.Folder.make_folders, io.Folder.rename_new]
+
+  if plan.retired.is_empty() { return }
+
+  // Editors don't take our lock, and an edit to any file can make another one govern again.
+  if load(top) != network.files { fail EditedMeanwhile {} }
+  top.make_folders(shelf)
+  for id in plan.retired { move_to_shelf(top, network.files[id].name) }
 }
