@@ -47,3 +47,5 @@ fn name_of(
 
   codec.hex(hash.digest()[..name_bytes])
 }
+
+pub fn is_set_name(name: Str) -> Bool { codec.from_hex(name)?.size == name_bytes }

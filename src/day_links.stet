@@ -11,6 +11,12 @@ const draft = "days/.draft"
 // Without a target, the day's link is removed.
 pub data Change { day: Day, target: Text? }
 
+pub data NotALink { path: Text }
+
+fn target_of(top: io.Folder, path: Str) -> Text {
+  file_details.link_target_in(top, path).utf8_lossy()
+}
+
 // Returns each link's target. A file or a folder in the place of a remaining day's link is
 // somebody's own work, so it's refused and never replaced.
 pub fn read_targets(top: io.Folder, first_day: Day) -> Map<Day, Text> {
@@ -20,7 +26,7 @@ pub fn read_targets(top: io.Folder, first_day: Day) -> Map<Day, Text> {
     day = calendar.parse_day(entry.name) else continue
     path = "{folder}/{entry.name}"
     if entry.stat.kind is :link {
-      targets[day] = file_details.link_target_in(top, path).utf8_lossy()
+      targets[day] = target_of(top, path)
     } else if day >= first_day {
       fail NotALink { path: top.name_of(path) }
     }
@@ -28,8 +34,6 @@ pub fn read_targets(top: io.Folder, first_day: Day) -> Map<Day, Text> {
 
   targets
 }
-
-pub data NotALink { path: Text }
 
 fn wanted_targets(sets: [DailySet]) -> Map<Day, Text> {
   var targets = Map<Day, Text>()
@@ -76,4 +80,17 @@ pub fn apply(top: io.Folder, pending: [Change]) {
   }
 
   top.sync(folder)
+}
+
+// Returns every name in every link's target, so a set is also kept for a link that was made by
+// hand.
+pub fn linked_names(top: io.Folder) -> Set<Text> {
+  var names = Set<Text>()
+  for entry in top.list(folder) {
+    if entry.stat.kind is not :link { continue }
+    target = target_of(top, "{folder}/{entry.name}")
+    for name in target.split('/') { names.add(name) }
+  }
+
+  names
 }

@@ -69,6 +69,7 @@ fn run_apply(dir: Path) -> Plan {
   say("Linked {linked.with_noun("day", "days")}, and unlinked {changes.size - linked}.")
   sources.shelve(top, network, planned)
   say("Shelved {planned.retired.size.with_noun("file", "files")}.")
+  set_folders.remove_unused(top, day_links.linked_names(top))
   planned
 }
 

@@ -248,3 +248,15 @@ test "nothing on the shelf is overwritten" with scenarios {
     expect read_file("net/shelf/carnival.3") == carnival
   })
 }
+
+test "a set is removed once no link leads to it" with scenarios {
+  with_tool(() => {
+    expect_apply()
+    write_file("net/sets/notes", "mine")
+    move_clock(24h)
+    write_file("net/timetables/regular", regular.replace("05:30", "05:31"))
+    expect_apply()
+    linked = [1, 2, 3].filter_map(day => link_of(day)).map(link => link.replace("../sets/", ""))
+    expect names_in("net/sets") == linked.sorted() + ["notes"]
+  })
+}

@@ -85,3 +85,12 @@ pub fn provide(top: io.Folder, network: Network, sets: [DailySet]) {
 
   top.sync(folder)
 }
+
+// Each edit to a timetable makes new sets, so the ones that it replaces would pile up.
+pub fn remove_unused(top: io.Folder, linked: Set<Text>) {
+  claim before discard(_, name) { not linked.has(name) }
+
+  for name in top.list_names(folder) {
+    if daily_sets.is_set_name(name) and not linked.has(name) { discard(top, name) }
+  }
+}
