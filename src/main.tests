@@ -2,7 +2,8 @@
 // 10:00 in Switzerland.
 import file_details
 import server/scenarios {
-  CommandResult, main_host, move_clock, read_file, remove_file, run_command, write_file,
+  CommandResult, check_concurrent, main_host, move_clock, read_file, remove_file, run_command,
+  write_file,
 }
 
 const regular = """
@@ -258,5 +259,46 @@ test "a set is removed once no link leads to it" with scenarios {
     expect_apply()
     linked = [1, 2, 3].filter_map(day => link_of(day)).map(link => link.replace("../sets/", ""))
     expect names_in("net/sets") == linked.sorted() + ["notes"]
+  })
+}
+
+// Leaves the next run with a day to relink, a day to unlink, a file to shelve and sets to remove.
+fn prepare_every_kind_of_change() {
+  expect_apply()
+  write_file("net/timetables/regular", regular.replace("06:08", "06:09").replace("03-03", "03-02"))
+  write_file("net/timetables/fair", carnival)
+}
+
+test "whatever fails, each day is whole, no file is lost and the next run finishes" with scenarios {
+  set_time_limit(120s)
+  new_regular_day = regular_day.replace("06:08", "06:09")
+  new_works_day = works_day.replace("06:08", "06:09")
+  with_tool(() => {
+    prepare_every_kind_of_change()
+
+    // A jump of the date would rightly change which days remain.
+    first_run = simulate(except: [:clock_jump], () => run_command("apply net"))
+    expect published(1) == regular_day or published(1) == new_regular_day
+    expect published(2) == works_day or published(2) == new_works_day
+    expect published(3) == regular_day or published(3) is none
+    expect (read_file("net/timetables/fair") else read_file("net/shelf/fair")) == carnival
+
+    if first_run.exit_code != 0 { expect_apply() }
+    scenarios.power_loss()
+    expect names_in("net/days") == ["2027-03-01", "2027-03-02"]
+    expect published(1) == new_regular_day
+    expect published(2) == new_works_day
+    expect names_in("net/timetables") == ["bus", "regular", "works"]
+    expect read_file("net/shelf/fair") == carnival
+    expect names_in("net/sets").size == 2
+  })
+}
+
+test "two commands at once act as if one ran after the other" with scenarios {
+  set_time_limit(120s)
+  (first, second) = each(("apply", "apply"), ("apply", "preview"), ("preview", "apply"))
+  with_tool(() => {
+    prepare_every_kind_of_change()
+    check_concurrent("{first} net", "{second} net")
   })
 }

@@ -34,8 +34,15 @@ pub fn shelve(top: io.Folder, network: Network, plan: Plan) {
   proved require plan.retires_safely(network)
 
   // Nothing is removed or replaced.
-  claim never uses files except [files.read, io.Folder.make_folders, io.Folder.rename_new]
+  claim never uses files except [
+    files.read,
+    io.Folder.make_folders,
+    io.Folder.rename_new,
+    io.Folder.sync_all,
+  ]
 
+  // An earlier run may have stopped between moving a file and syncing that.
+  if top.exists(shelf) { top.sync_all([shelf, folder]) }
   if plan.retired.is_empty() { return }
 
   // Editors don't take our lock, and an edit to any file can make another one govern again.
