@@ -1,0 +1,33 @@
+#!/bin/sh
+# Runs the built program on a real disk. The dates are far ahead, so that today's doesn't matter.
+set -e
+
+mkdir -p net/timetables
+cd net
+printf 'priority 0\nruns 2127-03-01..2127-03-03\nline S1\ntrain 1 23:46 00:18\n' > timetables/regular
+printf 'priority 9\nruns 2127-03-02\nrequires bus Zürich\nline S1\n' > timetables/works
+printf 'priority 9\nruns 2127-03-02\nline EV1\ntrain 9 24:08 24:35\n' > 'timetables/bus Zürich'
+printf 'priority 9\nruns 2001-01-01\nline S1\n' > timetables/old
+
+"$PROGRAM" preview . > ../out
+grep -q '2 distinct sets' ../out
+[ "$(ls -A)" = timetables ]
+
+"$PROGRAM" apply . > ../out
+[ "$(readlink days/2127-03-01)" = "$(readlink days/2127-03-03)" ]
+[ "$(ls shelf)" = old ]
+
+# The links still work after the whole folder has moved.
+cd ..
+mv net moved
+grep -qx 'train 1 23:46 00:18' moved/days/2127-03-01/S1.txt
+grep -qx '# from works' moved/days/2127-03-02/S1.txt
+grep -qx 'train 9 24:08 24:35' moved/days/2127-03-02/EV1.txt
+
+rm 'moved/timetables/bus Zürich'
+code=0
+"$PROGRAM" apply moved > out || code=$?
+[ "$code" = 1 ]
+grep -q 'works requires bus Zürich' out
+[ ! -L moved/days/2127-03-02 ]
+[ "$(ls -A moved/sets | wc -l)" -eq 1 ]

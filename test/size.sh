@@ -1,0 +1,33 @@
+#!/bin/sh
+# Builds a year of a national network: 500 lines of 100 trains, with 1,000 construction files and
+# their 1,000 bus files, which make every day of the year different.
+set -e
+
+mkdir -p net/timetables
+awk '
+function write(name, head,    path, train) {
+  path = "net/timetables/" name
+  print head > path
+  for (train = 0; train < 100; train++) print "train " train " 23:46 00:18 Bern - Thun" > path
+  close(path)
+}
+BEGIN {
+  split("31 28 31 30 31 30 31 31 30 31 30 31", lengths)
+  for (month = 1; month <= 12; month++)
+    for (day = 1; day <= lengths[month]; day++) dates[count++] = sprintf("2127-%02d-%02d", month, day)
+  for (n = 0; n < 500; n++) write("base" n, "priority 0\nruns 2127-01-01..2127-12-31\nline L" n)
+  for (n = 0; n < 1000; n++) {
+    head = "priority 9\nruns " dates[n % 365]
+    write("works" n, head "\nrequires bus" n "\nline L" n % 500)
+    write("bus" n, head "\nline EV" n % 500)
+  }
+}'
+
+start=$(date +%s)
+"$PROGRAM" apply net > out
+echo "a year of 500 lines took $(( $(date +%s) - start )) s"
+grep -q ': 365 distinct sets' out
+[ "$(ls net/days/2127-01-01/ | wc -l)" -eq 503 ]
+
+"$PROGRAM" apply net > out
+grep -qx 'Linked 0 days, and unlinked 0.' out
