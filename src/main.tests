@@ -63,7 +63,7 @@ test "preview explains blocked days, and shows gaps in the service" with scenari
     write_file("net/timetables/race", "priority 5\nruns 2027-03-05\nline S1")
     write_file(
       "net/timetables/tour",
-      "priority 5\nruns 2027-03-05\nline S3\nrequires bus\nrequires boat\nrequires race",
+      "priority 5\nruns 2027-03-05\nrequires bus\nrequires boat\nrequires race\nline S3",
     )
     expected = """
       From operating day 2027-03-04: 0 distinct sets

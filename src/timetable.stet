@@ -101,6 +101,10 @@ fn Draft.add_row(edit self, row: Str) {
   keyword = row.words().first() else return
   rest = row.trim_prefix(keyword).trim()
   match keyword {
+    // Below a line, these would look as if they applied to that line alone.
+    "priority" | "runs" | "except" | "requires" if @current_line is not none => {
+      fail Refusal { message: "this applies to the whole file, so put it before the first line" }
+    }
     "priority" => @set_priority(rest)
     "runs" => @calendar.runs.push(calendar.parse_period(rest))
     "except" => @calendar.exceptions.push(calendar.parse_period(rest))

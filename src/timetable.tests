@@ -61,6 +61,12 @@ test "a mistake names its row" {
     == "a:3: expected one line's name, such as S1, IC61 or EV-S1"
 }
 
+test "a line can't have a calendar, a priority or a companion of its own" {
+  row = each("runs 2027-03-02", "except 2027-03-01", "priority 1", "requires b")
+  expect mistake("{head}line S1\n{row}")
+    == "a:4: this applies to the whole file, so put it before the first line"
+}
+
 test "a train's times are checked" {
   train = head + "line S1\ntrain 1 "
   expect mistake(train + "05:00") == "a:4: expected a train's number, departure and arrival"
@@ -79,6 +85,7 @@ test "no text after a keyword makes the reader panic" (text: Text) {
   for keyword in [
     "", "priority", "runs", "except 2027-03-01", "requires", "line", "train 1 05:00",
   ] {
+    _ = mistake("{keyword} {text}")
     _ = mistake("line S1\n{keyword} {text}")
   }
 }
