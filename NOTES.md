@@ -1,6 +1,7 @@
 # Notes
 
 ## Open questions about the spec
+- **What format are the schedulers' files in?** The spec names none, so README.md defines a small one. A departure written as 00:30 is early on its own date, and one for the night after is written 24:30, as in GTFS.
 - **What if a change's companion doesn't apply?** The day is blocked. Dropping the change instead would publish regular trains through a construction site.
 - **Does a companion apply if it's outranked on some of its lines?** No. It has to govern all of them, and the day has to be in its own calendar.
 - **Does a tie below a higher priority block the day?** No, since the line still has one governing file.
@@ -16,3 +17,17 @@
 5. A day isn't over while one of its trains is still to run, even after midnight.
 6. Days with the same governing files share one folder.
 7. A dated link leads to a whole folder, even after a crash, and the links of past days are left alone.
+
+## Other rules
+- A line runs on a day if any file for it has that day in its calendar. A day on which no line runs has no link, and the preview lists it.
+- Every entry in timetables/ has to be a valid timetable in a plain file, or the run stops before it changes anything. Only names that start with `.` or end with `~` are skipped.
+- A line's name has ASCII letters, digits, `-`, `_` and `.`, and doesn't start with `.`. Case is ignored, so `s1` is `S1`.
+- Every remaining date gets a link, however far ahead a calendar ends.
+- While a remaining day is blocked, the files that have it in their calendars aren't retired, and nor are the files that they require.
+- Which days remain is worked out afresh from the clock and the files. So a new file with a train that's still under way from yesterday has yesterday rebuilt, without any files that were already shelved.
+- If the shelf already has a name, the file is shelved as NAME.2, NAME.3 and so on.
+- Just before shelving, `apply` reads the timetables again. If they've changed, it shelves nothing and exits with 2.
+- A remaining day's set that was changed by hand is rebuilt. Its days have no folder while that happens, or until the next run if it's interrupted.
+- A set is deleted once no link in days/ leads to it. Past links are never deleted, so remove them by hand to free their sets.
+- A real file or folder in the place of a remaining day's link stops `apply` before it changes anything.
+- A second run on the same folder waits for a running `apply`.
