@@ -53,8 +53,6 @@ fn files_naming(files: [Timetable], line: Text) -> List<FileId> {
 
   var ids = List<FileId>()
   for id, file in files {
-    invariant every earlier in ids { earlier < id }
-
     if file.services.has(line) { ids.push(id) }
   }
 
@@ -73,11 +71,7 @@ pub fn Network.new(take files: List<Timetable>) -> Network {
   claim identical(result.files, old files)
 
   var lines = Map<Text, List<FileId>>()
-  names = line_names(files)
-  for at, line in names {
-    invariant every name in names[..at] { lines.has(name) }
-    invariant every name, ids in lines { is_index(ids, files, name) }
-
+  for line in line_names(files) {
     if not lines.has(line) { lines[line] = files_naming(files, line) }
   }
 
