@@ -7,6 +7,7 @@
 - **Does a tie below a higher priority block the day?** No, since the line still has one governing file.
 - **What happens to the link of a day that becomes blocked?** It's removed, even today's, so that nobody works from a timetable that's known to be out of date. The other days are still built.
 - **When is a date no longer "remaining"?** At 05:00 Swiss time the next morning, or when the last train in any file for that date has arrived, if that's later.
+- **What if a new file has a train under way from a day that a run has already found over?** That day stays closed and keeps its folder, without the new train, since its other files may be on the shelf. The preview says so, and the exit code is still 0. No file for that day is shelved until the train has arrived.
 - **Is a base timetable retired if changes outrank it on all of its remaining dates?** Yes. If a change is then withdrawn, the base has to be moved back from the shelf.
 
 ## Rules that must always hold
@@ -17,6 +18,7 @@
 5. A day isn't over while one of its trains is still to run, even after midnight.
 6. Days with the same governing files share one folder.
 7. A dated link leads to a whole folder, even after a crash, and the links of past days are left alone.
+8. Once `apply` has found a day over, that day is closed: no later run changes its link, whatever the files or the clock say.
 
 ## Other rules
 - A line runs on a day if any file for it has that day in its calendar. A day on which no line runs has no link, and the preview lists it.
@@ -24,7 +26,7 @@
 - A line's name has ASCII letters, digits, `-`, `_` and `.`, and doesn't start with `.`. Case is ignored, so `s1` is `S1`.
 - Every remaining date gets a link, however far ahead a calendar ends.
 - While a remaining day is blocked, the files that have it in their calendars aren't retired, and nor are the files that they require.
-- Which days remain is worked out afresh from the clock and the files. So a new file with a train that's still under way from yesterday has yesterday rebuilt, without any files that were already shelved.
+- If first-open-day is later than today, or isn't a date, the run stops before it changes anything. `preview --at` ignores a record that's later than its date. Without the file, only the clock and the timetables say which days are past.
 - If the shelf already has a name, the file is shelved as NAME.2, NAME.3 and so on.
 - Just before shelving, `apply` reads the timetables again. If they've changed, it shelves nothing and exits with 2.
 - A remaining day's set that was changed by hand is rebuilt. Its days have no folder while that happens, or until the next run if it's interrupted.

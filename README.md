@@ -17,6 +17,7 @@ The exit code is 0 if all is well, 1 if some days are blocked (`apply` still bui
     days/2027-03-06                  a link to that day's set
     sets/3960f007dcc47058/S1.txt     one file for each running line
     shelf/new-year.txt               retired files; move one back to use it again
+    first-open-day                   a date that `apply` keeps; it never rebuilds an earlier day
 
 A line's file in a set is a read-only copy of that line's trains from the governing file, which its first row names. Make your edits in timetables/, and run `apply` again.
 

@@ -4,6 +4,8 @@ import printf
 import system
 import tzdata
 import zone
+import ./calendar
+import ./closed_days
 import ./daily_sets
 import ./day_links
 import ./network { Network }
@@ -35,13 +37,26 @@ fn swiss_time() -> zone.LocalTime {
 
 fn say(row: Str) { Console.print(printf.replace_control_chars(row)) }
 
+fn plan_for_now(top: io.Folder, network: Network) -> Plan {
+  now = swiss_time()
+  first_open = closed_days.first_open_as_of(top, now.date.day_number())
+  Plan(network, plan.first_remaining_day(network.files, now), first_open)
+}
+
+// A record that's later than the chosen date can't have been there yet, so it's left out.
+fn plan_for(top: io.Folder, network: Network, at: zone.LocalTime) -> Plan {
+  recorded = closed_days.first_open(top)
+  first_open = if recorded is some(day) and day > at.date.day_number() { none } else { recorded }
+  Plan(network, plan.first_remaining_day(network.files, at), first_open)
+}
+
 fn run_preview(dir: Path, at: zone.LocalTime?) -> Plan {
   claim never uses files except [files.read, io.Folder.lock]
 
   top = io.Folder.open_to_read(dir)
   _lock = top.lock(shared: true)
   network = Network(sources.load(top))
-  planned = Plan(network, plan.first_remaining_day(network.files, at else swiss_time()))
+  planned = if at is some(time) { plan_for(top, network, time) } else { plan_for_now(top, network) }
   for row in preview.rows(network, planned, daily_sets.of_plan(network, planned)) { say(row) }
   planned
 }
@@ -53,15 +68,19 @@ fn run_apply(dir: Path) -> Plan {
   // No file is shelved until the days are linked.
   claim before sources.shelve(_, _, _) { day_links.apply returned _ }
 
+  // No link is changed and no file is shelved until the past days are on record as closed.
+  claim before day_links.apply(_, _) { closed_days.close_before returned _ }
+
   top = io.Folder.open_to_edit(dir)
   _lock = top.lock()
   network = Network(sources.load(top))
-  planned = Plan(network, plan.first_remaining_day(network.files, swiss_time()))
+  planned = plan_for_now(top, network)
   sets = daily_sets.of_plan(network, planned)
   changes =
     day_links.changes(day_links.read_targets(top, planned.first_day), sets, planned.first_day)
   for row in preview.rows(network, planned, sets) { say(row) }
 
+  closed_days.close_before(top, planned.first_day)
   set_folders.provide(top, network, sets)
   day_links.apply(top, changes)
   linked = changes.count(change => change.target is not none)
@@ -88,6 +107,9 @@ fn main() -> u8 {
       timetable.Mistake(mistake) => mistake.text()
       sources.EditedMeanwhile(_) => "the timetables changed during the run, so run it again"
       day_links.NotALink(entry) => "{entry.path}: isn't a link, so move it away first"
+      closed_days.NotADate(record) => "{record.path}: expected a date such as 2027-03-01"
+      closed_days.ClockIsBehind(record) => "{record.path}: {calendar.date(record.first_open)} "
+        + "is still to come, so correct the clock or this date"
     }
 
     return io.report(exit_failed, "dayfolders: {system.unquoted_line(message)}")

@@ -239,6 +239,65 @@ test "a change is shelved only after its last bus, and its day can still be read
   })
 }
 
+// Its train leaves on March 2, and arrives at 09:10 on March 3.
+const sleeper = "priority 0\nruns 2027-03-02\nline NJ\ntrain 7 21:40 09:10"
+
+test "a day that a run found over isn't reopened by a train that's added later" with scenarios {
+  with_tool(() => {
+    expect_apply()
+    move_clock(44h)  // It's 06:00 on March 3.
+    expect_apply()
+    expect names_in("net/timetables") == ["regular"]
+
+    write_file("net/timetables/sleeper", sleeper)
+    command = each("preview net", "preview net --at 2027-03-03T07:00", "apply net")
+    expect run_command(command).stdout.starts_with("""
+      From operating day 2027-03-03: 1 distinct set
+
+      Closed by an earlier run, 1 day:
+        not over yet, but too late for any change
+        on 2027-03-02
+
+      """)
+    expect published(2) == works_day
+
+    // The new file still isn't shelved until its train has arrived.
+    expect names_in("net/timetables") == ["regular", "sleeper"]
+    move_clock(4h)
+    expect_apply()
+    expect names_in("net/timetables") == ["regular"]
+    expect published(2) == works_day
+  })
+}
+
+test "a clock that's set back reopens no day" with scenarios {
+  with_tool(() => {
+    expect_apply()
+    move_clock(44h)
+    expect_apply()
+    move_clock(-2h)  // It's 04:00 on March 3.
+    expect_apply()
+    expect published(2) == works_day
+
+    move_clock(-5h)
+    expect run_command(each("apply net", "preview net")) == failure(
+      "net/first-open-day: 2027-03-03 is still to come, so correct the clock or this date"
+    )
+    expect published(2) == works_day
+    expect run_command("preview net --at 2027-03-02T12:00").stdout
+      .starts_with("From operating day 2027-03-02")
+  })
+}
+
+test "a damaged record of the closed days stops the run" with scenarios {
+  with_tool(() => {
+    write_file("net/first-open-day", each("", "2027-03", "yesterday"))
+    expect run_command("apply net")
+      == failure("net/first-open-day: expected a date such as 2027-03-01")
+    expect names_in("net") == ["first-open-day", "timetables"]
+  })
+}
+
 test "nothing on the shelf is overwritten" with scenarios {
   with_tool(() => {
     write_file("net/shelf/carnival", "2025")
@@ -291,6 +350,23 @@ test "whatever fails, each day is whole, no file is lost and the next run finish
     expect names_in("net/timetables") == ["bus", "regular", "works"]
     expect read_file("net/shelf/fair") == carnival
     expect names_in("net/sets").size == 2
+  })
+}
+
+test "whatever fails, a day whose files were shelved stays closed" with scenarios {
+  set_time_limit(120s)
+  with_tool(() => {
+    expect_apply()
+    move_clock(44h)
+    _ = simulate(except: [:clock_jump], () => run_command("apply net"))
+    scenarios.power_loss()
+    was_shelved = names_in("net/timetables") != ["bus", "regular", "works"]
+
+    write_file("net/timetables/sleeper", sleeper)
+    expect_apply()
+    with_sleeper =
+      works_day.replace("S1.txt", "NJ.txt\n# from sleeper\nline NJ\ntrain 7 21:40 09:10\nS1.txt")
+    expect published(2) == works_day or (not was_shelved and published(2) == with_sleeper)
   })
 }
 

@@ -147,26 +147,42 @@ proof fn unused_never_leads(
   claim day < first or not network.leads(id, line, day)
 }
 
-pub data Plan { first_day: Day, groups: Groups, retired: List<FileId> }
+pub data Plan {
+  first_day: Day,     // the first day whose link may change
+  closed: List<Day>,  // days before it that an earlier run closed, though they aren't over
+  groups: Groups,
+  retired: List<FileId>,
+}
 
 // A retired file doesn't govern any line on any remaining day, or tie for one.
 pub spec fn Plan.retires_safely(self, network: Network) -> Bool {
   every id in @retired {
     every day: Day {
       every line: Text {
-        if day >= @first_day { not network.leads(id, line, day) }
+        if day >= @first_day or @closed.has(day) { not network.leads(id, line, day) }
       }
     }
   }
 }
 
-pub fn Plan.new(network: Network, first_day: Day) -> Plan {
-  claim has_every_day(network, result.groups, first_day)
-    and is_right(network, result.groups, first_day)
-  claim result.first_day == first_day and result.retires_safely(network)
+// `first_open` is the day before which earlier runs have closed all the others.
+pub fn Plan.new(network: Network, first_remaining: Day, first_open: Day? = none) -> Plan {
+  claim has_every_day(network, result.groups, result.first_day)
+    and is_right(network, result.groups, result.first_day)
+  claim result.first_day == max(first_remaining, first_open else first_remaining)
+  claim every day: Day {
+    result.closed.has(day) == (first_remaining <= day < result.first_day)
+  }
+
+  claim result.retires_safely(network)
+
+  first_day = max(first_remaining, first_open else first_remaining)
+  var closed = List<Day>()
+  for day in first_remaining..first_day { closed.push(day) }
 
   groups = group_days(network, first_day)
-  retired = unneeded_files(network, groups)
+  still_running = Set.of(involved_files(network, closed))
+  retired = unneeded_files(network, groups).filter(id => not still_running.has(id))
   prove every id in retired {
     every day: Day {
       every line: Text { day < first_day or not network.leads(id, line, day) }
@@ -175,7 +191,7 @@ pub fn Plan.new(network: Network, first_day: Day) -> Plan {
     unused_never_leads(network, groups, first_day, id, line, day)
   }
 
-  Plan { first_day, groups, retired }
+  Plan { first_day, closed, groups, retired }
 }
 
 pub fn Plan.has_blocked_days(self) -> Bool {

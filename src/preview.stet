@@ -71,6 +71,11 @@ pub fn rows(network: Network, plan: Plan, sets: [DailySet]) -> List<Text> {
   var sections: List<List<Text>> = [
     ["From operating day {calendar.date(plan.first_day)}: {set_count}"],
   ]
+  if not plan.closed.is_empty() {
+    title = "Closed by an earlier run, {count_of(plan.closed)}:"
+    sections.push(section(title, ["  not over yet, but too late for any change"], plan.closed))
+  }
+
   sections.append(set_sections(network, sets))
   for decided, days in plan.groups {
     match decided {

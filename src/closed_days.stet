@@ -1,0 +1,33 @@
+// The record of the days that earlier runs found over. Their files may be on the shelf by now, so
+// such a day must never be built again, whatever the clock or a new file says.
+import io
+import ./calendar { Day }
+
+// It holds one date. Every day before that one is closed.
+const record = "first-open-day"
+
+pub data NotADate { path: Text }
+
+pub data ClockIsBehind { path: Text, first_open: Day }
+
+// Returns none if `apply` has never run here.
+pub fn first_open(top: io.Folder) -> Day? {
+  text = top.read(record) catch io.Error { reason: :missing, .. } { return none }
+  day = calendar.parse_day(text.utf8_lossy().trim())
+    else fail NotADate { path: top.name_of(record) }
+  day
+}
+
+// No run closes its own date, so a later record means that one of the two clocks was wrong. To
+// carry on would leave today's link out of date, unnoticed.
+pub fn first_open_as_of(top: io.Folder, today: Day) -> Day? {
+  recorded = first_open(top)
+  if recorded is some(day) and day > today {
+    fail ClockIsBehind { path: top.name_of(record), first_open: day }
+  }
+
+  recorded
+}
+
+// It saves even if the date is the same, since the run that wrote it may have failed to sync it.
+pub fn close_before(top: io.Folder, day: Day) { top.save(record, "{calendar.date(day)}\n") }
