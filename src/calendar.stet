@@ -24,9 +24,24 @@ pub fn date(day: Day) -> time.Date { time.Date.from_day_number(day) }
 // Day 0 was a Thursday.
 fn weekday(day: Day) -> Weekday { Weekday.all[(day + 3).floor_mod(7)] }
 
-pub fn Period.has(self, day: Day) -> Bool { @first <= day <= @last and @weekdays.has(weekday(day)) }
+// The weekday comes from std's calendar, in which Monday is 1, and not from `weekday`.
+spec fn falls_in(day: Day, period: Period) -> Bool {
+  not (day < period.first or day > period.last)
+    and any each in period.weekdays { Int(each) + 1 == time.Date.from_day_number(day).weekday() }
+}
+
+pub fn Period.has(self, day: Day) -> Bool {
+  claim result == falls_in(day, self)
+
+  @first <= day <= @last and @weekdays.has(weekday(day))
+}
 
 pub fn Calendar.has(self, day: Day) -> Bool {
+  // The claims of the other modules call this function, so this is what they mean by a calendar.
+  claim result
+    == (any period in @runs { falls_in(day, period) }
+      and every period in @exceptions { not falls_in(day, period) })
+
   @runs.any(period => period.has(day)) and not @exceptions.any(period => period.has(day))
 }
 
