@@ -7,7 +7,7 @@ pub const minutes_per_day = 24 * 60
 pub type Minute = Int where 0 <= it < 2 * minutes_per_day
 
 // What a file says about one line. Without any trains, it closes the line.
-pub data Service { trains: Text = "", last_arrival: Minute = 0 }
+pub data Service { trains: Text = "", arrivals: List<Minute> = [] }
 
 pub data Timetable {
   name: Text,
@@ -37,6 +37,12 @@ data Draft {
 }
 
 fn parse_time(text: Str) -> Minute? {
+  claim if result is some(time) {
+    text.cut(':') is (hours, some(minutes))
+      and hours.parse_digits(10) == time / 60
+      and minutes.parse_digits(10) == time % 60
+  }
+
   (hours, some(minutes)) = text.cut(':') else return none
   if hours.size > 2 or minutes.size != 2 { return none }
   minute = try minutes.parse_digits(10)
@@ -45,9 +51,25 @@ fn parse_time(text: Str) -> Minute? {
 }
 
 // A train stays with the day on which it starts, so one from 23:48 to 00:39 arrives at 24:39.
+spec fn arrival_of(departure: Int, written: Int) -> Int {
+  if written >= departure {
+    written
+  } else if written + 1440 >= departure {
+    written + 1440
+  } else {
+    written + 2 * 1440
+  }
+}
+
 fn arrival_minute(departure: Minute, written: Minute) -> Minute? {
   claim if result is some(arrival) {
     arrival >= departure and arrival % minutes_per_day == written % minutes_per_day
+  }
+
+  claim if result is some(arrival) {
+    arrival == arrival_of(departure, written)
+  } else {
+    arrival_of(departure, written) >= 48 * 60
   }
 
   midnights = max(departure - written, 0).ceil_div(minutes_per_day)
@@ -56,6 +78,13 @@ fn arrival_minute(departure: Minute, written: Minute) -> Minute? {
 
 // Reads "NUMBER DEPARTURE ARRIVAL", which any text may follow, and returns the arrival.
 fn parse_train(text: Str) -> Minute {
+  claim if succeeds {
+    text.word_list().size >= 3
+      and parse_time(text.word_list()[1]) is some(departure)
+      and parse_time(text.word_list()[2]) is some(written)
+      and result == arrival_of(departure, written)
+  }
+
   [_, from, to, ..] = text.words().list()
     else fail Refusal { message: "expected a train's number, departure and arrival" }
   (some(departure), some(arrival)) = (parse_time(from), parse_time(to))
@@ -93,10 +122,27 @@ fn Draft.add_train(edit self, text: Str) {
   arrival = parse_train(text)
   edit service = @services.get(line) else panic("the current line has a service")
   service.trains.add("train {text}\n")
-  service.last_arrival = max(service.last_arrival, arrival)
+  service.arrivals.push(arrival)
+}
+
+spec fn has_arrival(services: Map<Text, Service>, arrival: Minute) -> Bool {
+  any _, service in services { service.arrivals.has(arrival) }
+}
+
+// If the row is a train, one of the services has its arrival.
+spec fn is_counted(row: Str, services: Map<Text, Service>) -> Bool {
+  if row.words().first() == "train"
+      and parse_train(row.trim_prefix("train").trim()) returns arrival {
+    has_arrival(services, arrival)
+  }
 }
 
 fn Draft.add_row(edit self, row: Str) {
+  claim if succeeds { is_counted(row, @services) }
+  claim every arrival: Minute {
+    if has_arrival(old @services, arrival) { has_arrival(@services, arrival) }
+  }
+
   if row.starts_with("#") { return }
   keyword = row.words().first() else return
   rest = row.trim_prefix(keyword).trim()
@@ -121,8 +167,16 @@ fn lacks(file: Str, keyword: Str) -> Mistake {
 }
 
 pub fn parse(name: Str, text: Str) -> Timetable {
+  // No train's arrival is lost, so none can be overlooked when a day is found over.
+  claim if succeeds {
+    every row in text.trim_prefix("\u{feff}").lines() { is_counted(row.trim(), result.services) }
+  }
+
   var draft = Draft {}
-  for index, row in text.trim_prefix("\u{feff}").lines() {
+  rows = text.trim_prefix("\u{feff}").lines()
+  for index, row in rows {
+    invariant every done in rows[..index] { is_counted(done.trim(), draft.services) }
+
     draft.add_row(row.trim()) catch e {
       message: Text = match e {
         Refusal(refusal) => refusal.message

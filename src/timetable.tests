@@ -32,7 +32,7 @@ test "a file from Windows, with comments and two lines, is read" {
         "S1",
         Service {
           trains: "train 15199 23:48 00:39 Bern - Thun\ntrain 15101 5:12 6:03\n",
-          last_arrival: 24 * 60 + 39,
+          arrivals: [24 * 60 + 39, 6 * 60 + 3],
         },
       ),
       ("S11", Service {}),
