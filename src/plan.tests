@@ -1,4 +1,5 @@
 import time
+import ./model { Files, SmallDay, SmallFile }
 import ./samples { march, sample }
 
 fn at(day: Int, hour: Int, minute: Int) -> zone.LocalTime {
@@ -65,94 +66,61 @@ test "a blocked day keeps its outranked files, and a companion with the wrong da
   expect retired_names(files, 2) == ["old"]
 }
 
-// A small world, in which files often overlap, tie and require each other.
-type SmallDay = Int where 1 <= it <= 4
-type SmallNumber = Int where 0 <= it <= 3
-
-table Lines | names: Str {
-  a         | "A"
-  b         | "B"
-  both      | "B A"
-  bus       | "C"
-}
-
-data SmallFile {
-  priority: SmallNumber,
-  lines: Lines,
-  first: SmallDay,
-  last: SmallDay,
-  requires: SmallNumber?,
-} where first <= last
-
 type World = List<SmallFile> where it.size <= 6
 
-fn network_of(world: World, without: [FileId]) -> Network {
-  var files = List<Timetable>()
-  for id, file in world {
-    if without.has(id) { continue }
-    requires = if file.requires is some(other) { "{other}" } else { "" }
-    files.push(sample("{id}", file.priority, file.lines.names, file.first, file.last, requires))
-  }
-
-  Network(files)
+fn files_of(world: World) -> Files {
+  var files: Files = Map()
+  for name, file in world { files[name] = file }
+  files
 }
 
-// The spec's rules for one day. Gives each line's file, or none if the day is blocked.
-fn model(world: World, day: Int) -> Map<Text, Text>? {
-  var governors = Map<Text, Text>()
-  for line in ["A", "B", "C"] {
-    for priority in reverse 0..4 {
-      for id, file in world {
-        if file.priority == priority
-            and file.first <= day <= file.last
-            and file.lines.names.contains(line) {
-          if governors.has(line) { return none }
-          governors[line] = "{id}"
-        }
-      }
-
-      if governors.has(line) { break }
-    }
-  }
-
-  for id, file in world {
-    if governors.values().has("{id}") and file.requires is some(other) {
-      companion = try world.get(other)
-      if companion.lines.names.words().any(line => governors.get(line) != "{other}") { return none }
-    }
-  }
-
-  governors
+fn network_of(files: Files, without: [FileId]) -> Network {
+  kept = files.keys().filter(name => not without.any(id => id == name))
+  Network(kept.map(name => timetable.parse("{name}", files[name].text())))
 }
 
-fn planned(network: Network, day: Int) -> Map<Text, Text>? {
-  for decided, days in Plan(network, march(2)).groups {
+fn planned(network: Network, plan: Plan, day: Int) -> Map<Text, Int>? {
+  for decided, days in plan.groups {
     if not days.has(march(day)) { continue }
     :governed(assignments) = decided else return none
-    return Map.of(assignments, each => (each.line, network.files[each.file].name))
+    return Map.of(
+      assignments,
+      each => (each.line, network.files[each.file].name.to_int() else panic("it's a number")),
+    )
   }
 
-  Map<Text, Text>()
+  Map<Text, Int>()
 }
 
 test "the plan matches a model, both before and after its files are retired" (world: World) {
-  network = network_of(world, [])
+  files = files_of(world)
+  network = network_of(files, [])
   plan = Plan(network, march(2))
-  afterward = network_of(world, plan.retired)
-  for day in 2..=4 {
-    expect planned(network, day) == model(world, day)
-    expect planned(afterward, day) == model(world, day)
-    if model(world, day) is none or model(world, day) == Map<Text, Text>() { continue }
-    for other in 2..=4 {
+  afterward = network_of(files, plan.retired)
+  second_plan = Plan(afterward, march(2))
+  for day in 2..=model.last_day {
+    expected = model.governors(files, day)
+    expect planned(network, plan, day) == expected
+    expect planned(afterward, second_plan, day) == expected
+    if expected is none or expected == Map<Text, Int>() { continue }
+    for other in 2..=model.last_day {
       is_shared = plan.groups.any((_, days) => days.has(march(day)) and days.has(march(other)))
-      expect is_shared == (model(world, day) == model(world, other))
+      expect is_shared == (expected == model.governors(files, other))
     }
   }
 
-  expect Plan(afterward, march(2)).retired.is_empty()
-  if plan.has_blocked_days() { return }
-  for id in 0..world.size {
-    governs = [2, 3, 4].any(day => model(world, day) is some(files) and files.values().has("{id}"))
-    expect plan.retired.has(id) == not governs
+  expect plan.retired.map(id => Int(id)) == model.retired(files, 2, 2)
+  expect second_plan.retired.is_empty()
+}
+
+test "the end of a day matches a model, at each train's arrival" (world: World, today: SmallDay) {
+  files = files_of(world)
+  network = network_of(files, [])
+  for minute in [0, 18, 19, 299, 300, 330, 331, 550, 551, 1439] {
+    first = model.first_remaining(files, today * 1440 + minute)
+    expect first_remaining_day(network.files, at(today, minute / 60, minute % 60)) == march(first)
   }
+
+  expect Plan(network, march(today - 1), march(today)).retired.map(id => Int(id))
+    == model.retired(files, today - 1, today)
 }
