@@ -5,6 +5,7 @@ import server/scenarios {
   CommandResult, check_concurrent, main_host, move_clock, read_file, remove_file, run_command,
   write_file,
 }
+import ./model { Files, SmallFile, SmallNumber }
 
 const regular = """
   priority 0
@@ -376,5 +377,118 @@ test "two commands at once act as if one ran after the other" with scenarios {
   with_tool(() => {
     prepare_every_kind_of_change()
     check_concurrent("{first} net", "{second} net")
+  })
+}
+
+// What the model expects on the disk. `now` is in minutes since the start of February 28.
+data Expected {
+  now: Int = 1440 + 10 * 60,
+  first_open: Int = 0,
+  files: Files = Map(),
+  shelf: Map<Text, Text> = Map(),
+  folders: Map<Int, Text> = Map(),  // each day's, as `published` gives it
+}
+
+fn listing_of(files: Files, governors: Map<Text, Int>) -> Text {
+  governors.map((line, name) => "{line}.txt\n# from {name}\n{files[name].rows_of(line)}").join("")
+}
+
+// Returns the exit code.
+fn Expected.apply(edit self) -> Int {
+  if @first_open * 1440 > @now { return 2 }
+  first_remaining = model.first_remaining(@files, @now)
+  @first_open = max(@first_open, first_remaining)
+
+  var exit_code = 0
+  for day in @first_open..=model.last_day {
+    _ = @folders.swap_remove(day)
+    match model.governors(@files, day) {
+      none => exit_code = 1
+      some(governors) => if not governors.is_empty() {
+        @folders[day] = listing_of(@files, governors)
+      }
+    }
+  }
+
+  for name in model.retired(@files, first_remaining, @first_open) {
+    file = @files.swap_remove(name) else panic("it's one of the files")
+    earlier = @shelf.count((place, _) => place.starts_with("{name}"))
+    @shelf[if earlier == 0 { "{name}" } else { "{name}.{earlier + 1}" }] = file.text()
+  }
+
+  exit_code
+}
+
+fn contents_of(folder: Str) -> Map<Text, Text> {
+  if not names_in("net").has(folder) { return Map() }
+  Map.of(
+    names_in("net/{folder}"),
+    name => (name, read_file("net/{folder}/{name}") else panic("it was listed")),
+  )
+}
+
+fn expect_on_disk(expected: Expected) {
+  days = expected.folders.keys().sorted()
+  expect names_in("net/days") == days.map(day => "2027-03-0{day}")
+  for day in days { expect published(day) == expected.folders[day] }
+
+  // Each day has the right contents, so with these counts the identical days share their set.
+  distinct = Set.of(expected.folders.values()).size
+  expect Set.of(days.map(day => link_of(day))).size == distinct
+  expect names_in("net/sets").size == distinct
+
+  timetables = Map.of_pairs(expected.files.map((name, file) => ("{name}", file.text())))
+  expect contents_of("timetables") == timetables
+  expect contents_of("shelf") == expected.shelf
+}
+
+type Edit = write(SmallNumber, SmallFile) | remove(SmallNumber)
+type Pause = next_morning | no_time | four_hours | one_day | set_back
+
+fn minutes_of(pause: Pause, now: Int) -> Int {
+  match pause {
+    :next_morning => 1440 - (now - 6 * 60) % 1440  // At 06:00, a sleeper is still under way.
+    :no_time => 0
+    :four_hours => 4 * 60
+    :one_day => 1440
+    :set_back => -4 * 60
+  }
+}
+
+fn run_round(edit expected: Expected, edits: [Edit], pause: Pause) {
+  for change in edits {
+    match change {
+      :write(name, file) => {
+        write_file("net/timetables/{name}", file.text())
+        expected.files[name] = file
+      }
+      :remove(name) => if expected.files.swap_remove(name) is not none {
+        remove_file("net/timetables/{name}")
+      }
+    }
+  }
+
+  previewed = run_command("preview net")
+  applied = run_command("apply net")
+  exit_code = expected.apply()
+  expect (previewed.exit_code, applied.exit_code) == (exit_code, exit_code)
+  expect applied.stdout.starts_with(previewed.stdout)
+  expect_on_disk(expected)
+
+  minutes = minutes_of(pause, expected.now)
+  move_clock(1m * minutes)
+  expected.now += minutes
+}
+
+type Edits = List<Edit> where it.size <= 4
+type History = List<(Edits, Pause)> where it.size <= 8
+
+test "the disk matches a model after every run, as files and the clock change" (history: History)
+    with scenarios {
+  set_time_limit(120s)
+  scenarios.run(main, autostart: false, files: [("net/timetables/.keep", "")], () => {
+    remove_file("net/timetables/.keep")
+    var expected = Expected {}
+    for (edits, pause) in history { run_round(edit expected, edits, pause) }
   })
 }
