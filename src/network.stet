@@ -13,6 +13,7 @@ pub type Network {
     every line, _ in file.services { @lines.has(line) }
   }
   claim every line, ids in @lines { is_index(ids, @files, line) }
+  claim @lines.keys().strictly_sorted((a, b) => a < b)
 
 spec fn is_rising(ids: [FileId]) -> Bool {
   every i in 0..ids.size {
@@ -64,6 +65,8 @@ fn line_names(files: [Timetable]) -> List<Text> {
     every line, _ in file.services { result.has(line) }
   }
 
+  claim result.is_sorted()
+
   files.flat_map(file => file.services.keys()).sorted()
 }
 
@@ -71,7 +74,13 @@ pub fn Network.new(take files: List<Timetable>) -> Network {
   claim identical(result.files, old files)
 
   var lines = Map<Text, List<FileId>>()
-  for line in line_names(files) {
+  names = line_names(files)
+  for at, line in names {
+    invariant lines.keys().strictly_sorted((a, b) => a < b)
+    invariant every known, _ in lines {
+      every later in names[at..] { known <= later }
+    }
+
     if not lines.has(line) { lines[line] = files_naming(files, line) }
   }
 

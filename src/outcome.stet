@@ -43,6 +43,10 @@ spec fn is_complete(network: Network, assignments: [Assignment], day: Day) -> Bo
     }
 }
 
+spec fn is_in_order(assignments: [Assignment]) -> Bool {
+  assignments.strictly_sorted((a, b) => a.line < b.line)
+}
+
 // There's a file of this name, and it governs all of its lines.
 spec fn applies(network: Network, name: Text, day: Day) -> Bool {
   network.find(name) is some(id)
@@ -77,10 +81,17 @@ fn assign(network: Network, day: Day) -> (List<Assignment>, List<Clash>) {
   claim if result.1.is_empty() { is_complete(network, result.0, day) }
   claim every each in result.0 { network.governs(each.file, each.line, day) }
   claim every clash in result.1 { is_contested(network, clash.line, day) }
+  claim is_in_order(result.0)
 
   var assignments = List<Assignment>(), clashes = List<Clash>()
   for line, _ in network.lines {
     invariant every each in assignments { not _rest.has(each.line) }
+    invariant every each in assignments {
+      every later, _ in network.lines {
+        if _rest.has(later) { each.line < later }
+      }
+    }
+
     invariant every done, _ in network.lines {
       _rest.has(done)
         or not clashes.is_empty()
@@ -137,6 +148,7 @@ pub spec fn is_right(network: Network, decided: Outcome, day: Day) -> Bool {
   match decided {
     // Each running line has exactly one file, and no change appears without its companions.
     :governed(assignments) => is_complete(network, assignments, day)
+      and is_in_order(assignments)
       and every each in assignments { has_companions(network, each.file, day) }
     // No day is blocked without a reason, and each reason is true.
     :blocked(clashes, shortfalls) => clashes.size + shortfalls.size > 0
@@ -145,6 +157,38 @@ pub spec fn is_right(network: Network, decided: Outcome, day: Day) -> Bool {
         not has_companions(network, each.file, day)
           and any line: Text { network.governs(each.file, line, day) }
       }
+  }
+}
+
+// Each line has the same governing file on both days, or none on either.
+pub spec fn are_identical(network: Network, a: Day, b: Day) -> Bool {
+  every line: Text {
+    every id in 0..network.files.size {
+      network.governs(id, line, a) == network.governs(id, line, b)
+    }
+  }
+}
+
+// A day's assignments are exactly the lines and the files that govern them.
+proof fn lists_governors(network: Network, assignments: [Assignment], day: Day) {
+  require is_complete(network, assignments, day)
+  claim every each: Assignment {
+    assignments.has(each) == network.governs(each.file, each.line, day)
+  }
+}
+
+pub proof fn equal_if_identical(network: Network, a: Outcome, a_day: Day, b: Outcome, b_day: Day) {
+  require is_right(network, a, a_day), is_right(network, b, b_day)
+  claim if a is :governed(_) and b is :governed(_) {
+    (a == b) == are_identical(network, a_day, b_day)
+  }
+
+  if a is :governed(on_a) and b is :governed(on_b) {
+    lists_governors(network, on_a, a_day)
+    lists_governors(network, on_b, b_day)
+    if are_identical(network, a_day, b_day) {
+      same_members_sorted(on_a, on_b, (x, y) => x.line < y.line)
+    }
   }
 }
 

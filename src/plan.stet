@@ -80,7 +80,40 @@ spec fn is_right(network: Network, groups: Groups, first: Day) -> Bool {
   }
 }
 
-// Assignments are always in the order of the network's lines, so equal days have equal outcomes.
+// Two days that aren't blocked are in one group exactly if the same files govern them.
+spec fn shares_identical_days(network: Network, groups: Groups) -> Bool {
+  every a, a_days in groups {
+    every b, b_days in groups {
+      every a_day in a_days {
+        every b_day in b_days {
+          if a is :governed(_) and b is :governed(_) {
+            (a == b) == outcome.are_identical(network, a_day, b_day)
+          }
+        }
+      }
+    }
+  }
+}
+
+proof fn right_groups_share(network: Network, groups: Groups, first: Day) {
+  require is_right(network, groups, first)
+  claim shares_identical_days(network, groups)
+
+  prove every a, a_days in groups {
+    every b, b_days in groups {
+      every a_day in a_days {
+        every b_day in b_days {
+          if a is :governed(_) and b is :governed(_) {
+            (a == b) == outcome.are_identical(network, a_day, b_day)
+          }
+        }
+      }
+    }
+  } by {
+    outcome.equal_if_identical(network, a, a_day, b, b_day)
+  }
+}
+
 fn group_days(network: Network, first: Day) -> Groups {
   claim has_every_day(network, result, first)
   claim is_right(network, result, first)
@@ -182,12 +215,14 @@ pub fn Plan.new(network: Network, first_remaining: Day, first_open: Day? = none)
   }
 
   claim result.retires_safely(network)
+  claim shares_identical_days(network, result.groups)
 
   first_day = max(first_remaining, first_open else first_remaining)
   var closed = List<Day>()
   for day in first_remaining..first_day { closed.push(day) }
 
   groups = group_days(network, first_day)
+  proof right_groups_share(network, groups, first_day)
   still_running = Set.of(involved_files(network, closed))
   retired = unneeded_files(network, groups).filter(id => not still_running.has(id))
   prove every id in retired {
