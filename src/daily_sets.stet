@@ -24,11 +24,18 @@ pub fn extract(network: Network, assignment: Assignment) -> Text {
 // Blocked days have no set, and nor do days on which no line runs.
 pub fn of_plan(network: Network, plan: Plan) -> List<DailySet> {
   claim every set in result { plan.groups.get(:governed(set.assignments)) == set.days }
+  claim every i in 0..result.size {
+    every j in 0..i { result[j].name != result[i].name }
+  }
 
-  var sets = List<DailySet>(), digests = Map<Assignment, [u8; 32]>()
+  var sets = List<DailySet>(), taken = Set<Text>(), digests = Map<Assignment, [u8; 32]>()
   for decided, days in plan.groups {
+    invariant every set in sets { taken.has(set.name) }
+
     if decided is :governed(assignments) and not assignments.is_empty() {
-      sets.push(DailySet { name: name_of(network, assignments, edit digests), assignments, days })
+      name = name_of(network, assignments, taken, edit digests)
+      taken.add(name)
+      sets.push(DailySet { name, assignments, days })
     }
   }
 
@@ -38,14 +45,23 @@ pub fn of_plan(network: Network, plan: Plan) -> List<DailySet> {
 fn name_of(
   network: Network,
   assignments: [Assignment],
+  taken: Set<Text>,
   edit digests: Map<Assignment, [u8; 32]>,
 ) -> Text {
+  claim not taken.has(result)
+
   var hash = sha256.Sha256.new()
   for each in assignments {
     hash.add(digests.get_or_insert_by(each, () => sha256.sha256(extract(network, each))))
   }
 
-  codec.hex(hash.digest()[..name_bytes])
+  // Two sets hash alike if their files differ only in a part of a name that `extract` replaces.
+  var digest = hash.digest()
+  loop {
+    name = codec.hex(digest[..name_bytes])
+    if not taken.has(name) { return name }
+    digest = sha256.sha256(digest)
+  }
 }
 
 pub fn is_set_name(name: Str) -> Bool { codec.from_hex(name)?.size == name_bytes }

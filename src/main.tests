@@ -174,6 +174,17 @@ test "apply links each day, and identical days share a folder" with scenarios {
   })
 }
 
+test "days stay apart if their files differ only by a name that can't be shown" with scenarios {
+  with_tool(() => {
+    write_file("net/timetables/fair\u{1}", "priority 5\nruns 2027-03-01\nline S1")
+    write_file("net/timetables/fair\u{2}", "priority 5\nruns 2027-03-03\nline S1")
+    expect_apply()
+    expect link_of(1) != link_of(3)
+    expect published(each(1, 3)) == "S1.txt\n# from fair\u{fffd}\nline S1\nS3.txt\n{regular_s3}"
+    expect run_command("apply net").stdout.contains("Linked 0 days")
+  })
+}
+
 test "a day loses its link when it's blocked, or when no line runs any more" with scenarios {
   with_tool(() => {
     expect_apply()
