@@ -5,7 +5,7 @@ import sha256
 import ./calendar { Day }
 import ./network { Network }
 import ./outcome { Assignment }
-import ./plan { Plan }
+import ./plan { Groups, Plan }
 
 const name_bytes = 8
 
@@ -21,16 +21,93 @@ pub fn extract(network: Network, assignment: Assignment) -> Text {
   "# from {printf.replace_control_chars(file.name)}\nline {assignment.line}\n{service.trains}"
 }
 
+// Each open day that gets a folder is in a set, which has the files that govern it. No other day
+// is.
+pub spec fn are_right(network: Network, sets: [DailySet], first_day: Day) -> Bool {
+  every set in sets {
+    every day in set.days {
+      day >= first_day
+        and outcome.gets_folder(network, day)
+        and outcome.is_right(network, :governed(set.assignments), day)
+    }
+  }
+    and every day: Day {
+      if day >= first_day and outcome.gets_folder(network, day) {
+        any set in sets { set.days.has(day) }
+      }
+    }
+}
+
+// Identical days have the same folder, and different days never do.
+pub spec fn are_shared(network: Network, sets: [DailySet]) -> Bool {
+  every a in sets {
+    every b in sets {
+      every a_day in a.days {
+        every b_day in b.days {
+          (a.name == b.name) == outcome.are_identical(network, a_day, b_day)
+        }
+      }
+    }
+  }
+}
+
+// Each governed group in which a line runs has one set, with a name of its own.
+spec fn match_groups(sets: [DailySet], groups: Groups) -> Bool {
+  every set in sets {
+    set.assignments.size > 0 and groups.get(:governed(set.assignments)) == set.days
+  }
+    and every decided, days in groups {
+      if decided is :governed(assignments) and assignments.size > 0 {
+        any set in sets { set.days == days }
+      }
+    }
+    and every i in 0..sets.size {
+      every j in 0..i {
+        sets[j].name != sets[i].name and sets[j].assignments != sets[i].assignments
+      }
+    }
+}
+
+proof fn matching_sets_are_right(network: Network, plan: Plan, sets: [DailySet]) {
+  require plan.decides_every_day(network), match_groups(sets, plan.groups)
+  claim are_right(network, sets, plan.first_day)
+
+  prove every decided, days in plan.groups {
+    every day in days {
+      outcome.gets_folder(network, day)
+        == (decided is :governed(assignments) and assignments.size > 0)
+    }
+  } by {
+    outcome.folder_if_governed(network, decided, day)
+  }
+}
+
+proof fn matching_sets_are_shared(network: Network, plan: Plan, sets: [DailySet]) {
+  require plan.decides_every_day(network), match_groups(sets, plan.groups)
+  claim are_shared(network, sets)
+
+  prove every a in sets {
+    every b in sets { (a.name == b.name) == (a.assignments == b.assignments) }
+  }
+}
+
 // Blocked days have no set, and nor do days on which no line runs.
 pub fn of_plan(network: Network, plan: Plan) -> List<DailySet> {
-  claim every set in result { plan.groups.get(:governed(set.assignments)) == set.days }
-  claim every i in 0..result.size {
-    every j in 0..i { result[j].name != result[i].name }
-  }
+  proved require plan.decides_every_day(network)
+  claim match_groups(result, plan.groups)
+  claim are_right(network, result, plan.first_day) and are_shared(network, result)
 
   var sets = List<DailySet>(), taken = Set<Text>(), digests = Map<Assignment, [u8; 32]>()
   for decided, days in plan.groups {
-    invariant every set in sets { taken.has(set.name) }
+    invariant every set in sets {
+      taken.has(set.name) and not _rest.has(:governed(set.assignments))
+    }
+
+    invariant every done, done_days in plan.groups {
+      if not _rest.has(done) and done is :governed(assignments) and assignments.size > 0 {
+        any set in sets { set.days == done_days }
+      }
+    }
 
     if decided is :governed(assignments) and not assignments.is_empty() {
       name = name_of(network, assignments, taken, edit digests)
@@ -39,6 +116,8 @@ pub fn of_plan(network: Network, plan: Plan) -> List<DailySet> {
     }
   }
 
+  proof matching_sets_are_right(network, plan, sets)
+  proof matching_sets_are_shared(network, plan, sets)
   sets
 }
 

@@ -160,6 +160,24 @@ pub spec fn is_right(network: Network, decided: Outcome, day: Day) -> Bool {
   }
 }
 
+// Some line runs, and neither a tie nor a missing companion blocks the day.
+pub spec fn gets_folder(network: Network, day: Day) -> Bool {
+  any line: Text { not is_idle(network, line, day) }
+    and every line: Text { not is_contested(network, line, day) }
+    and every id in 0..network.files.size {
+      every line: Text {
+        if network.governs(id, line, day) { has_companions(network, id, day) }
+      }
+    }
+}
+
+pub proof fn folder_if_governed(network: Network, decided: Outcome, day: Day) {
+  require is_right(network, decided, day)
+  claim gets_folder(network, day) == (decided is :governed(assignments) and assignments.size > 0)
+
+  if decided is :governed(assignments) { lists_governors(network, assignments, day) }
+}
+
 // Each line has the same governing file on both days, or none on either.
 pub spec fn are_identical(network: Network, a: Day, b: Day) -> Bool {
   every line: Text {

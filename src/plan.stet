@@ -194,6 +194,13 @@ pub data Plan {
   retired: List<FileId>,
 }
 
+// Every open day in a calendar is in a group, whose outcome is the right one for it.
+pub spec fn Plan.decides_every_day(self, network: Network) -> Bool {
+  has_every_day(network, @groups, @first_day)
+    and is_right(network, @groups, @first_day)
+    and shares_identical_days(network, @groups)
+}
+
 // A retired file doesn't govern any line on any remaining day, or tie for one.
 pub spec fn Plan.retires_safely(self, network: Network) -> Bool {
   every id in @retired {
@@ -207,15 +214,13 @@ pub spec fn Plan.retires_safely(self, network: Network) -> Bool {
 
 // `first_open` is the day before which earlier runs have closed all the others.
 pub fn Plan.new(network: Network, first_remaining: Day, first_open: Day? = none) -> Plan {
-  claim has_every_day(network, result.groups, result.first_day)
-    and is_right(network, result.groups, result.first_day)
+  claim result.decides_every_day(network)
   claim result.first_day == max(first_remaining, first_open else first_remaining)
   claim every day: Day {
     result.closed.has(day) == (first_remaining <= day < result.first_day)
   }
 
   claim result.retires_safely(network)
-  claim shares_identical_days(network, result.groups)
 
   first_day = max(first_remaining, first_open else first_remaining)
   var closed = List<Day>()
