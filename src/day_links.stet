@@ -35,13 +35,52 @@ pub fn read_targets(top: io.Folder, first_day: Day) -> Map<Day, Text> {
   targets
 }
 
+// A day that's in a set leads to that set, and any other day has no link.
+spec fn is_wanted(sets: [DailySet], day: Day, target: Text?) -> Bool {
+  if target is some(path) {
+    any set in sets { set.days.has(day) and path == "../sets/{set.name}" }
+  } else {
+    every set in sets { not set.days.has(day) }
+  }
+}
+
 fn wanted_targets(sets: [DailySet]) -> Map<Day, Text> {
+  claim every day: Day { is_wanted(sets, day, result.get(day)) }
+
   var targets = Map<Day, Text>()
-  for set in sets {
-    for day in set.days { targets[day] = "../{set_folders.folder}/{set.name}" }
+  for at, set in sets {
+    invariant every day: Day { is_wanted(sets[..at], day, targets.get(day)) }
+
+    target = "../{set_folders.folder}/{set.name}"
+    spec earlier = targets
+    for done, day in set.days {
+      invariant every other: Day {
+        targets.get(other) == if set.days[..done].has(other) { target } else { earlier.get(other) }
+      }
+
+      targets[day] = target
+    }
   }
 
   targets
+}
+
+// After these changes, in any order, each open day's link is right and each closed day's is as it
+// was.
+pub spec fn make_right(
+  pending: [Change],
+  current: Map<Day, Text>,
+  sets: [DailySet],
+  first_day: Day,
+) -> Bool {
+  every change in pending {
+    change.day >= first_day and is_wanted(sets, change.day, change.target)
+  }
+    and every day: Day {
+      day < first_day
+        or is_wanted(sets, day, current.get(day))
+        or any change in pending { change.day == day }
+    }
 }
 
 pub fn changes(current: Map<Day, Text>, sets: [DailySet], first_day: Day) -> List<Change> {
@@ -51,6 +90,7 @@ pub fn changes(current: Map<Day, Text>, sets: [DailySet], first_day: Day) -> Lis
 
   // The links of past days are left alone.
   claim every change in result { change.day >= first_day }
+  claim make_right(result, current, sets, first_day)
 
   wanted = wanted_targets(sets)
   var found = List<Change>()
@@ -65,19 +105,56 @@ pub fn changes(current: Map<Day, Text>, sets: [DailySet], first_day: Day) -> Lis
   found
 }
 
-// A link is replaced by a rename, so a reader always finds either the old set or the new one.
-pub fn apply(top: io.Folder, pending: [Change]) {
+fn clear_draft(top: io.Folder) {
+  claim before io.Folder.remove(_, path, _) { path == draft }
+  claim never uses files except [io.Folder.make_folders, io.Folder.remove]
+
   top.make_folders(folder)
   top.remove(draft)
-  for change in pending {
-    path = "{folder}/{calendar.date(change.day)}"
-    if change.target is some(target) {
-      file_details.make_symlink_below(top, draft, target)
-      top.rename(draft, path, durable: false)
-    } else {
-      top.remove(path, durable: false)
+}
+
+// A link is replaced by a rename, so a reader always finds either the old set or the new one.
+fn make(top: io.Folder, change: Change) {
+  claim before file_details.make_symlink_below(_, at, to) { at == draft and change.target == to }
+  claim before io.Folder.rename(_, from, to, _, _) {
+    from == draft
+      and to == "days/{calendar.date(change.day)}"
+      and file_details.make_symlink_below returned _
+  }
+
+  claim before io.Folder.remove(_, removed, _) {
+    change.target is none and removed == "days/{calendar.date(change.day)}"
+  }
+
+  claim if succeeds { io.Folder.rename returned _ or io.Folder.remove returned _ }
+  claim never uses files except [
+    file_details.make_symlink_below,
+    io.Folder.rename,
+    io.Folder.remove,
+  ]
+
+  path = "{folder}/{calendar.date(change.day)}"
+  if change.target is some(target) {
+    file_details.make_symlink_below(top, draft, target)
+    top.rename(draft, path, durable: false)
+  } else {
+    top.remove(path, durable: false)
+  }
+}
+
+pub fn apply(top: io.Folder, pending: [Change]) {
+  // It makes all of these changes, and no others.
+  claim before make(_, change) { pending.has(change) }
+  claim if succeeds {
+    every change in pending {
+      any make(_, made) returned _ { made == change }
     }
   }
+
+  claim never uses files except [make, clear_draft, io.Folder.sync]
+
+  clear_draft(top)
+  for change in pending { make(top, change) }
 
   top.sync(folder)
 }

@@ -71,6 +71,20 @@ fn run_apply(dir: Path) -> Plan {
   // No link is changed and no file is shelved until the past days are on record as closed.
   claim before day_links.apply(_, _) { closed_days.close_before returned _ }
 
+  // The links are made right for the files that were read, from the day that was put on record.
+  claim before day_links.apply(_, pending) {
+    any set_folders.provide(_, provided, built) returned _ {
+      any closed_days.close_before(_, first_day) returned _ {
+        daily_sets.are_right(provided, built, first_day)
+          and daily_sets.are_shared(provided, built)
+          and any sources.load(_) returned files { identical(provided.files, files) }
+          and any day_links.read_targets(_, _) returned current {
+            day_links.make_right(pending, current, built, first_day)
+          }
+      }
+    }
+  }
+
   top = io.Folder.open_to_edit(dir)
   _lock = top.lock()
   network = Network(sources.load(top))
