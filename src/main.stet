@@ -4,7 +4,7 @@ import printf
 import system
 import tzdata
 import zone
-import ./calendar
+import ./calendar { Day }
 import ./closed_days
 import ./daily_sets
 import ./day_links
@@ -84,6 +84,47 @@ fn run_apply(dir: Path) -> Plan {
       }
     }
   }
+
+  // The days that are closed are those that an earlier run closed, and those that are over now.
+  claim before closed_days.close_before(_, first_day) {
+    any sources.load(_) returned files {
+      any closed_days.first_open(_) returned recorded {
+        any swiss_time() returned now {
+          every day: Day {
+            (day < first_day) == (day < (recorded else day) or plan.is_over(files, day, now))
+          }
+        }
+      }
+    }
+  }
+
+  // No file is shelved if it governs a day that isn't over.
+  claim before sources.shelve(_, shelved_from, chosen) {
+    any sources.load(_) returned files {
+      identical(shelved_from.files, files) and any swiss_time() returned now {
+        every id in chosen.retired {
+          every day: Day {
+            every line: Text {
+              plan.is_over(files, day, now) or not shelved_from.leads(id, line, day)
+            }
+          }
+        }
+      }
+    }
+  }
+
+  // A run that succeeds has skipped no step, and there's no other way to the disk.
+  claim if succeeds { day_links.apply returned _ and sources.shelve returned _ }
+  claim never uses files except [
+    files.read,
+    io.Folder.open_to_edit,
+    io.Folder.lock,
+    closed_days.close_before,
+    set_folders.provide,
+    day_links.apply,
+    sources.shelve,
+    set_folders.remove_unused,
+  ]
 
   top = io.Folder.open_to_edit(dir)
   _lock = top.lock()

@@ -117,6 +117,7 @@ proof fn right_groups_share(network: Network, groups: Groups, first: Day) {
 fn group_days(network: Network, first: Day) -> Groups {
   claim has_every_day(network, result, first)
   claim is_right(network, result, first)
+  claim every _, days in result { days.size > 0 }
 
   remaining = remaining_days(network.files, first)
   var groups: Groups = Map()
@@ -139,6 +140,8 @@ fn involved_files(network: Network, days: [Day]) -> List<FileId> {
     }
   }
 
+  claim if days.size == 0 { result.size == 0 }
+
   running = network.ids().filter(id => days.any(day => network.files[id].calendar.has(day)))
   companions =
     running.flat_map(id => network.files[id].companions.filter_map(name => network.find(name)))
@@ -152,10 +155,18 @@ spec fn is_unused(network: Network, id: FileId, decided: Outcome, days: [Day]) -
   }
 }
 
+spec fn may_need(decided: Outcome, id: Int) -> Bool {
+  if decided is :governed(assignments) {
+    any each in assignments { each.file == id }
+  }
+}
+
 fn needed_files(network: Network, decided: Outcome, days: [Day]) -> List<FileId> {
   claim every id in 0..network.files.size {
     result.has(id) or is_unused(network, id, decided, days)
   }
+
+  claim every id in result { may_need(decided, id) }
 
   match decided {
     :governed(assignments) => assignments.map(each => each.file)
@@ -169,8 +180,19 @@ fn unneeded_files(network: Network, groups: Groups) -> List<FileId> {
       and every decided, days in groups { is_unused(network, id, decided, days) }
   }
 
+  claim every id in 0..network.files.size {
+    result.has(id) or any decided, _ in groups { may_need(decided, id) }
+  }
+
   var needed = Set<FileId>()
-  for decided, days in groups { needed.extend(needed_files(network, decided, days)) }
+  for decided, days in groups {
+    invariant every id in needed {
+      any done, _ in groups { may_need(done, id) }
+    }
+
+    needed.extend(needed_files(network, decided, days))
+  }
+
   network.ids().filter(id => not needed.has(id))
 }
 
@@ -185,6 +207,23 @@ proof fn unused_never_leads(
   require has_every_day(network, groups, first), is_right(network, groups, first)
   require every decided, days in groups { is_unused(network, id, decided, days) }
   claim day < first or not network.leads(id, line, day)
+}
+
+spec fn governs_from(network: Network, id: Int, first: Day) -> Bool {
+  any day: Day {
+    any line: Text { day >= first and network.governs(id, line, day) }
+  }
+}
+
+proof fn needed_governs(network: Network, groups: Groups, first: Day, id: Int) {
+  require is_right(network, groups, first), every _, days in groups { days.size > 0 }
+  claim every decided, _ in groups {
+    if decided is :governed(_) and may_need(decided, id) { governs_from(network, id, first) }
+  }
+
+  prove every decided, days in groups {
+    outcome.is_right(network, decided, days[0]) and days[0] >= first
+  }
 }
 
 pub data Plan {
@@ -204,11 +243,18 @@ pub spec fn Plan.decides_every_day(self, network: Network) -> Bool {
 // A retired file doesn't govern any line on any remaining day, or tie for one.
 pub spec fn Plan.retires_safely(self, network: Network) -> Bool {
   every id in @retired {
-    every day: Day {
+    id < network.files.size and every day: Day {
       every line: Text {
         if day >= @first_day or @closed.has(day) { not network.leads(id, line, day) }
       }
     }
+  }
+}
+
+// Unless a day is blocked or closed early, every file that governs no remaining day is retired.
+pub spec fn Plan.retires_fully(self, network: Network) -> Bool {
+  if @closed.size == 0 and every decided, _ in @groups { decided is :governed(_) } {
+    every id in 0..network.files.size { @retired.has(id) or governs_from(network, id, @first_day) }
   }
 }
 
@@ -221,6 +267,7 @@ pub fn Plan.new(network: Network, first_remaining: Day, first_open: Day? = none)
   }
 
   claim result.retires_safely(network)
+  claim result.retires_fully(network)
 
   first_day = max(first_remaining, first_open else first_remaining)
   var closed = List<Day>()
@@ -236,6 +283,14 @@ pub fn Plan.new(network: Network, first_remaining: Day, first_open: Day? = none)
     }
   } by {
     unused_never_leads(network, groups, first_day, id, line, day)
+  }
+
+  prove every id in 0..network.files.size {
+    every decided, _ in groups {
+      if decided is :governed(_) and may_need(decided, id) { governs_from(network, id, first_day) }
+    }
+  } by {
+    needed_governs(network, groups, first_day, id)
   }
 
   Plan { first_day, closed, groups, retired }

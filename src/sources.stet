@@ -21,6 +21,12 @@ pub fn load(top: io.Folder) -> List<Timetable> {
 
 // If the shelf already has the name, the file becomes NAME.2, NAME.3 and so on.
 fn move_to_shelf(top: io.Folder, name: Str) {
+  claim before io.Folder.rename_new(_, from, to, _, _) {
+    from == "timetables/{name}" and to.starts_with("shelf/{name}")
+  }
+
+  claim if succeeds { io.Folder.rename_new returned _ }
+
   var place = "{shelf}/{name}", number = 1
   while top.exists(place) {
     number += 1
@@ -32,6 +38,17 @@ fn move_to_shelf(top: io.Folder, name: Str) {
 
 pub fn shelve(top: io.Folder, network: Network, plan: Plan) {
   proved require plan.retires_safely(network)
+
+  // The files that are moved are the ones that the plan retired, and all of them.
+  claim before io.Folder.rename_new(_, from, _, _, _) {
+    any id in plan.retired { from == "timetables/{network.files[id].name}" }
+  }
+
+  claim if succeeds {
+    every id in plan.retired {
+      any move_to_shelf(_, name) returned _ { name == network.files[id].name }
+    }
+  }
 
   // Nothing is removed or replaced.
   claim never uses files except [
