@@ -29,7 +29,7 @@
 - If first-open-day is later than today, or isn't a date, the run stops before it changes anything. `preview --at` ignores a record that's later than its date. Without the file, only the clock and the timetables say which days are past.
 - If the shelf already has a name, the file is shelved as NAME.2, NAME.3 and so on.
 - Just before shelving, `apply` reads the timetables again. If they've changed, it shelves nothing and exits with 2.
-- A remaining day's set that was changed by hand is rebuilt. Its days have no folder while that happens, or until the next run if it's interrupted.
+- A remaining day's set that was changed by hand is rebuilt. The new folder takes its place in one step. On a disk that can't swap two folders, such as NFS, its days have no folder for a moment, or until the next run if that's interrupted.
 - A set is deleted once no link in days/ leads to it. Past links are never deleted, so remove them by hand to free their sets.
 - A real file or folder in the place of a remaining day's link stops `apply` before it changes anything.
 - A second run on the same folder waits for a running `apply`.

@@ -211,8 +211,15 @@ test "an edit changes the remaining days, and not the past ones" with scenarios 
 }
 
 test "a set that was changed by hand is rebuilt" with scenarios {
-  (removed, added) = each(("S1.txt", "S1.txt"), ("S1.txt", "S9.txt"), ("", "S1 copy.txt"))
+  (removed, added) = each(
+    ("S1.txt", "S1.txt"),
+    ("S1.txt", "S9.txt"),
+    ("", "S1 copy.txt"),
+    ("S1.txt", "S1.txt/inside"),
+  )
+  can_swap = each(true, false)
   with_tool(() => {
+    main_host().edit_disk(disk => { disk.supports_swaps = can_swap })
     expect_apply()
     set = (link_of(1) else panic("it was linked")).replace("..", "net")
     if removed != "" { remove_file("{set}/{removed}") }
@@ -220,6 +227,7 @@ test "a set that was changed by hand is rebuilt" with scenarios {
     expect_apply()
     expect published(1) == regular_day
     expect published(2) == works_day
+    expect names_in("net/sets").size == 2
   })
 }
 
@@ -379,6 +387,23 @@ test "whatever fails, a day whose files were shelved stays closed" with scenario
     with_sleeper =
       works_day.replace("S1.txt", "NJ.txt\n# from sleeper\nline NJ\ntrain 7 21:40 09:10\nS1.txt")
     expect published(2) == works_day or (not was_shelved and published(2) == with_sleeper)
+  })
+}
+
+test "whatever fails, a day has a folder while its set is rebuilt" with scenarios {
+  set_time_limit(120s)
+  with_tool(() => {
+    expect_apply()
+    set = (link_of(1) else panic("it was linked")).replace("..", "net")
+    write_file("{set}/notes", "by hand")
+
+    _ = simulate(except: [:clock_jump], () => run_command("apply net"))
+    expect published(1) == regular_day or published(1) == "{regular_day}notes\nby hand"
+    expect_apply()
+    scenarios.power_loss()
+    expect published(1) == regular_day
+    expect published(2) == works_day
+    expect names_in("net/sets").size == 2
   })
 }
 

@@ -7,8 +7,9 @@ import ./outcome { Assignment }
 
 pub const folder = "sets"
 
-// A set is only ever incomplete under this name, to which no day links.
+// A set is only ever incomplete under one of these names, to which no day links.
 const draft = "sets/.draft"
+const trash = "sets/.trash"
 
 const read_only = 0o444
 
@@ -45,8 +46,24 @@ fn is_intact(
 }
 
 fn discard(top: io.Folder, name: Str) {
-  top.rename("{folder}/{name}", draft)
-  top.remove_tree(draft)
+  top.rename("{folder}/{name}", trash)
+  top.remove_tree(trash)
+}
+
+// Days may link to an old folder of this name, so the two change places in one step. On a disk
+// that can't do that, such as NFS, the name is missing for a moment.
+fn publish_draft(top: io.Folder, name: Str) {
+  path = "{folder}/{name}"
+  if top.exists(path) {
+    if top.swap(draft, path) {
+      top.remove_tree(draft)
+      return
+    }
+
+    discard(top, name)
+  }
+
+  top.rename(draft, path)
 }
 
 // Most lines are the same in most sets, so each extract is written once and then hard-linked.
@@ -65,21 +82,41 @@ fn build(top: io.Folder, network: Network, set: DailySet, edit written: Map<Assi
   }
 
   top.sync(draft)
-  top.rename(draft, path)
+  publish_draft(top, set.name)
+}
+
+spec fn was_found_intact(set: DailySet) -> Bool {
+  any is_intact(_, _, found, _) returned true { found == set }
+}
+
+spec fn was_built(set: DailySet) -> Bool {
+  any build(_, _, built, _) returned _ { built == set }
 }
 
 // Builds the sets that are missing, and rebuilds those that somebody has changed by hand.
 pub fn provide(top: io.Folder, network: Network, sets: [DailySet]) {
+  claim if succeeds {
+    every set in sets { was_found_intact(set) or was_built(set) }
+  }
+
   top.make_folders(folder)
+
+  // An earlier run may have stopped between swapping a folder out and syncing that.
+  top.sync(folder)
   top.remove_tree(draft)
+  top.remove_tree(trash)
   var checked = Set<(Assignment, Int)>(), lacking = List<DailySet>()
-  for set in sets {
+  for at, set in sets {
+    invariant every done in sets[..at] { was_found_intact(done) or lacking.has(done) }
+
     if not is_intact(top, network, set, edit checked) { lacking.push(set) }
   }
 
   var written = Map<Assignment, Text>()
-  for set in lacking {
-    if top.exists("{folder}/{set.name}") { discard(top, set.name) }
+  for at, set in lacking {
+    invariant every done in lacking[..at] { was_built(done) }
+    invariant every each in sets { was_found_intact(each) or lacking.has(each) }
+
     build(top, network, set, edit written)
   }
 
