@@ -113,6 +113,12 @@ fn run_apply(dir: Path) -> Plan {
     }
   }
 
+  // The sets to keep are read from the links after those have changed.
+  claim before day_links.linked_names(_) { day_links.apply returned _ }
+  claim before set_folders.remove_unused(_, kept) {
+    any day_links.linked_names(_) returned names { identical(names, kept) }
+  }
+
   // A run that succeeds has skipped no step, and there's no other way to the disk.
   claim if succeeds { day_links.apply returned _ and sources.shelve returned _ }
   claim never uses files except [

@@ -107,6 +107,17 @@ test "the clock is read in Swiss time" with scenarios {
   })
 }
 
+test "a day ends at 05:00 on the wall clock, also when the clocks change" with scenarios {
+  // The hours from the test's start until 05:00 on March 28 and on October 31.
+  (hours, ending, next) = each((27 * 24 - 6, "03-27", "03-28"), (244 * 24 - 5, "10-30", "10-31"))
+  with_tool(() => {
+    move_clock(1h * hours - 2m)
+    expect run_command("preview net").stdout.starts_with("From operating day 2027-{ending}")
+    move_clock(3m)
+    expect run_command("preview net").stdout.starts_with("From operating day 2027-{next}")
+  })
+}
+
 fn failure(message: Str) -> CommandResult {
   CommandResult { exit_code: 2, stderr: "dayfolders: {message}\n" }
 }
@@ -338,6 +349,22 @@ test "a set is removed once no link leads to it" with scenarios {
     expect_apply()
     linked = [1, 2, 3].filter_map(day => link_of(day)).map(link => link.replace("../sets/", ""))
     expect names_in("net/sets") == linked.sorted() + ["notes"]
+  })
+}
+
+test "a link that was made by hand keeps its set, and other entries in days/ stay" with scenarios {
+  with_tool(() => {
+    expect_apply()
+    target = link_of(2) else panic("it was linked")
+    main_host().run_function(
+      () => file_details.make_symlink_below(io.Folder.open_to_edit("net"), "days/works", target)
+    )
+    write_file("net/days/2027-02-01", "a past day, by hand")
+    remove_file("net/timetables/works")
+    expect_apply()
+    expect link_of(2) != target
+    expect names_in("net/sets").has(target.replace("../sets/", ""))
+    expect read_file("net/days/2027-02-01") == "a past day, by hand"
   })
 }
 

@@ -24,6 +24,11 @@ grep -qx 'train 1 23:46 00:18' moved/days/2127-03-01/S1.txt
 grep -qx '# from works' moved/days/2127-03-02/S1.txt
 grep -qx 'train 9 24:08 24:35' moved/days/2127-03-02/EV1.txt
 
+# A set that was changed by hand is swapped for a new one.
+touch moved/days/2127-03-01/stray
+"$PROGRAM" apply moved > out
+[ "$(ls -A moved/days/2127-03-01/)" = S1.txt ]
+
 rm 'moved/timetables/bus Zürich'
 code=0
 "$PROGRAM" apply moved > out || code=$?
