@@ -85,10 +85,6 @@ proof fn matching_sets_are_right(network: Network, plan: Plan, sets: [DailySet])
 proof fn matching_sets_are_shared(network: Network, plan: Plan, sets: [DailySet]) {
   require plan.decides_every_day(network), match_groups(sets, plan.groups)
   claim are_shared(network, sets)
-
-  prove every a in sets {
-    every b in sets { (a.name == b.name) == (a.assignments == b.assignments) }
-  }
 }
 
 // Blocked days have no set, and nor do days on which no line runs.
@@ -101,12 +97,6 @@ pub fn of_plan(network: Network, plan: Plan) -> List<DailySet> {
   for decided, days in plan.groups {
     invariant every set in sets {
       taken.has(set.name) and not _rest.has(:governed(set.assignments))
-    }
-
-    invariant every done, done_days in plan.groups {
-      if not _rest.has(done) and done is :governed(assignments) and assignments.size > 0 {
-        any set in sets { set.days == done_days }
-      }
     }
 
     if decided is :governed(assignments) and not assignments.is_empty() {

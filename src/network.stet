@@ -105,16 +105,14 @@ pub fn Network.leaders(self, line: Text, day: Day) -> List<FileId> {
 
   // Without these steps, the search is close to its limit.
   prove is_rising(candidates)
-  prove every id in candidates { @covers(id, line, day) }
   prove every id in 0..@files.size {
     if @covers(id, line, day) { candidates.has(id) }
   }
 
   top = candidates.map(id => @files[id].priority).max() else return []
 
-  // So `top` is the highest priority of any file that covers the line.
+  // No candidate outranks `top`.
   prove every id in candidates { @files[id].priority <= top }
-  prove any id in candidates { @files[id].priority == top }
   candidates.filter(id => @files[id].priority == top)
 }
 

@@ -202,6 +202,7 @@ pub proof fn equal_if_identical(network: Network, a: Outcome, a_day: Day, b: Out
   }
 
   if a is :governed(on_a) and b is :governed(on_b) {
+    // Identical days have the same assignments, and those can only be sorted in one way.
     lists_governors(network, on_a, a_day)
     lists_governors(network, on_b, b_day)
     if are_identical(network, a_day, b_day) {

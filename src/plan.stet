@@ -220,10 +220,6 @@ proof fn needed_governs(network: Network, groups: Groups, first: Day, id: Int) {
   claim every decided, _ in groups {
     if decided is :governed(_) and may_need(decided, id) { governs_from(network, id, first) }
   }
-
-  prove every decided, days in groups {
-    outcome.is_right(network, decided, days[0]) and days[0] >= first
-  }
 }
 
 pub data Plan {

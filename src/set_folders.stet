@@ -115,7 +115,6 @@ pub fn provide(top: io.Folder, network: Network, sets: [DailySet]) {
   var written = Map<Assignment, Text>()
   for at, set in lacking {
     invariant every done in lacking[..at] { was_built(done) }
-    invariant every each in sets { was_found_intact(each) or lacking.has(each) }
 
     build(top, network, set, edit written)
   }
