@@ -37,7 +37,7 @@ fn move_to_shelf(top: io.Folder, name: Str) {
 }
 
 pub fn shelve(top: io.Folder, network: Network, plan: Plan) {
-  proved require plan.retires_safely(network)
+  proved require plan.retires_safely(network) and plan.retires_fully(network)
 
   // The files that are moved are the ones that the plan retired, and all of them.
   claim before io.Folder.rename_new(_, from, _, _, _) {
