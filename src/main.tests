@@ -257,6 +257,15 @@ test "nothing is changed if a file has a mistake, or a folder is in a link's pla
   })
 }
 
+test "a companion isn't lost in a comment that ends with a lone CR" with scenarios {
+  with_tool(() => {
+    remove_file("net/timetables/bus")
+    write_file("net/timetables/works", works.replace("requires", "# By bus to Thun\rrequires"))
+    expect run_command("apply net") == failure("works:3: a row has to end with LF or CR LF")
+    expect names_in("net") == ["timetables"]
+  })
+}
+
 test "a change is shelved only after its last bus, and its day can still be read" with scenarios {
   with_tool(() => {
     move_clock(43h + 15m)  // It's 05:15 on March 3, and the bus of March 2 arrives at 05:30.
