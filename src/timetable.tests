@@ -40,6 +40,41 @@ test "a file from Windows, with comments and two lines, is read" {
   }
 }
 
+// Everything that Unicode says ends a row.
+table Ending          | written: Str {
+  lf                  | "\n"
+  cr_lf               | "\r\n"
+  cr                  | "\r"
+  vertical_tab        | "\u{b}"
+  form_feed           | "\u{c}"
+  next_line           | "\u{85}"
+  line_separator      | "\u{2028}"
+  paragraph_separator | "\u{2029}"
+}
+
+test "however a row ends, the file is read as it's shown, or that row is refused" {
+  rows = [
+    "priority 1",
+    "runs 2027-03-01..2027-03-09",
+    "# closed",
+    "except 2027-03-02",
+    "# by bus",
+    "requires b",
+    "requires c",
+    "line S1",
+    "train 1 05:00 06:00 Bern",
+    "train 2 21:40 09:10 Wien",
+    "line S2",
+  ]
+  (at, ending) = (each(1..rows.size), each(Ending.all))
+  text = rows[..at].join("\n") + ending.written + rows[at..].join("\n")
+  if ending is :lf | :cr_lf {
+    expect parse("a", text) == parse("a", rows.join("\n"))
+  } else {
+    expect mistake(text) == "a:{at}: a row has to end with LF or CR LF"
+  }
+}
+
 test "a train after midnight stays with its starting day" {
   expect parse_train("1 23:00 23:59") == 23 * 60 + 59
   expect parse_train("1 23:00 23:00") == 23 * 60
