@@ -23,6 +23,7 @@
 ## Other rules
 - A line runs on a day if any file for it has that day in its calendar. A day on which no line runs has no link, and the preview lists it.
 - Every entry in timetables/ has to be a valid timetable in a plain file, or the run stops before it changes anything. Only names that start with `.` or end with `~` are skipped.
+- Rows end with LF or CR LF. Any other line break inside a row, such as a lone CR or U+2028, is a mistake, even in a comment.
 - A line's name has ASCII letters, digits, `-`, `_` and `.`, and doesn't start with `.`. Case is ignored, so `s1` is `S1`.
 - Every remaining date gets a link, however far ahead a calendar ends.
 - While a remaining day is blocked, the files that have it in their calendars aren't retired, and nor are the files that they require.

@@ -137,10 +137,20 @@ spec fn is_counted(row: Str, services: Map<Text, Service>) -> Bool {
   }
 }
 
+// An editor may show what follows one of these as a new row. A comment or a train's free text would
+// swallow that row.
+fn is_line_break(char: Char) -> Bool {
+  char is '\r' | '\u{b}' | '\u{c}' | '\u{85}' | '\u{2028}' | '\u{2029}'
+}
+
 fn Draft.add_row(edit self, row: Str) {
   claim if succeeds { is_counted(row, @services) }
   claim every arrival: Minute {
     if has_arrival(old @services, arrival) { has_arrival(@services, arrival) }
+  }
+
+  if row.chars.any(is_line_break) {
+    fail Refusal { message: "a row has to end with LF or CR LF" }
   }
 
   if row.starts_with("#") { return }
