@@ -29,6 +29,14 @@ touch moved/days/2127-03-01/stray
 "$PROGRAM" apply moved > out
 [ "$(ls -A moved/days/2127-03-01/)" = S1.txt ]
 
+# So is one that was moved away and left a link behind, and the moved folder isn't touched.
+set_folder=moved/days/$(readlink moved/days/2127-03-01)
+mv "$set_folder" moved/mine
+ln -s ../mine "$set_folder"
+"$PROGRAM" apply moved > out
+[ ! -L "$set_folder" ]
+cmp moved/mine/S1.txt moved/days/2127-03-01/S1.txt
+
 rm 'moved/timetables/bus Zürich'
 code=0
 "$PROGRAM" apply moved > out || code=$?
