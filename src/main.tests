@@ -242,6 +242,37 @@ test "a set that was changed by hand is rebuilt" with scenarios {
   })
 }
 
+type Substitute = nothing | file | folder | link_to_original | broken_link
+
+fn substitute(path: Str, kind: Substitute) {
+  top = io.Folder.open_to_edit("net")
+  top.rename(path, "original")
+  match kind {
+    :nothing => {}
+    :file => top.save(path, "wrong")
+    :folder => top.make_folders(path)
+    :link_to_original => {
+      file_details.make_symlink_below(top, path, "../".repeat(path.count("/")) + "original")
+    }
+    :broken_link => file_details.make_symlink_below(top, path, "nowhere")
+  }
+}
+
+test "a set is rebuilt, whatever has taken its place or its file's" with scenarios {
+  (inside, kind, can_swap) = (each("", "/S1.txt"), each(Substitute.all), each(true, false))
+  with_tool(() => {
+    main_host().edit_disk(disk => { disk.supports_swaps = can_swap })
+    expect_apply()
+    set = (link_of(1) else panic("it was linked")).replace("../", "")
+    main_host().run_function(() => substitute(set + inside, kind))
+    expect_apply()
+    expect published(1) == regular_day
+    expect names_in("net/sets").size == 2
+    expect read_file(if inside == "" { "net/original/S1.txt" } else { "net/original" })
+      == regular_s1
+  })
+}
+
 test "nothing is changed if a file has a mistake, or a folder is in a link's place" with scenarios {
   with_tool(() => {
     write_file("net/timetables/typo", "")
