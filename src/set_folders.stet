@@ -24,7 +24,8 @@ fn is_intact(
   edit checked: Set<(Assignment, Int)>,
 ) -> Bool {
   path = "{folder}/{set.name}"
-  entries = top.list(path) catch io.Error { reason: :missing, .. } { return false }
+  if top.stat(path)?.kind != :folder { return false }
+  entries = top.list(path)
   stats = Map.of(
     entries.filter(entry => not entry.name.starts_with(".")),
     entry => (entry.name, entry.stat),
