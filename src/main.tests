@@ -3,7 +3,7 @@
 import file_details
 import server/scenarios {
   CommandResult, check_concurrent, main_host, move_clock, read_file, remove_file, run_command,
-  write_file,
+  start_command, write_file,
 }
 import ./model { Files, SmallFile, SmallNumber }
 
@@ -182,6 +182,16 @@ test "apply links each day, and identical days share a folder" with scenarios {
     expect link_of(3) == link_of(1)
     expect run_command("apply net").stdout
       .ends_with("\nLinked 0 days, and unlinked 0.\nShelved 0 files.\n")
+  })
+}
+
+test "a run whose reader has gone says so, and changes nothing" with scenarios {
+  with_tool(() => {
+    process = start_command(each("apply net", "preview net"))
+    process.close_output()
+    expect process.wait_for_exit(10s) == 2
+    expect process.stderr().starts_with("dayfolders: standard output: ")
+    expect names_in("net") == ["timetables"]
   })
 }
 
