@@ -62,6 +62,10 @@ fn run_preview(dir: Path, at: zone.LocalTime?) -> Plan {
 }
 
 fn run_apply(dir: Path) -> Plan {
+  // Nothing is changed until the sets have been shown, and no print can end the run unannounced.
+  claim before closed_days.close_before(_, _) { io.write_stdout returned _ }
+  claim never uses Console
+
   // No day is linked until its set is on the disk.
   claim before day_links.apply(_, _) { set_folders.provide returned _ }
 
