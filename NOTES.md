@@ -33,4 +33,5 @@
 - A remaining day's set that was changed by hand is rebuilt. The new folder takes its place in one step. On a disk that can't swap two folders, such as NFS, its days have no folder for a moment, or until the next run if that's interrupted.
 - A set is deleted once no link in days/ leads to it. Past links are never deleted, so remove them by hand to free their sets.
 - A real file or folder in the place of a remaining day's link stops `apply` before it changes anything.
+- If the output can't be written, as when its reader has gone, the run says so and exits with 2. `apply` has then changed nothing if it couldn't write the preview, and has finished if only its last rows were lost.
 - A second run on the same folder waits for a running `apply`.

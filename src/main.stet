@@ -35,7 +35,9 @@ fn swiss_time() -> zone.LocalTime {
   switzerland.to_local(Clock.now())
 }
 
-fn say(row: Str) { Console.print(printf.replace_control_chars(row)) }
+fn say(rows: [Text]) {
+  io.write_stdout(rows.map(row => "{printf.replace_control_chars(row)}\n").join(""))
+}
 
 fn plan_for_now(top: io.Folder, network: Network) -> Plan {
   now = swiss_time()
@@ -57,14 +59,14 @@ fn run_preview(dir: Path, at: zone.LocalTime?) -> Plan {
   _lock = top.lock(shared: true)
   network = Network(sources.load(top))
   planned = if at is some(time) { plan_for(top, network, time) } else { plan_for_now(top, network) }
-  for row in preview.rows(network, planned, daily_sets.of_plan(network, planned)) { say(row) }
+  say(preview.rows(network, planned, daily_sets.of_plan(network, planned)))
   planned
 }
 
 fn run_apply(dir: Path) -> Plan {
   // Nothing is changed until the sets have been shown, and no print can end the run unannounced.
   claim before closed_days.close_before(_, _) { io.write_stdout returned _ }
-  claim never uses Console
+  claim never uses Console except [io.write_stdout]
 
   // No day is linked until its set is on the disk.
   claim before day_links.apply(_, _) { set_folders.provide returned _ }
@@ -143,17 +145,21 @@ fn run_apply(dir: Path) -> Plan {
   sets = daily_sets.of_plan(network, planned)
   changes =
     day_links.changes(day_links.read_targets(top, planned.first_day), sets, planned.first_day)
-  for row in preview.rows(network, planned, sets) { say(row) }
+  say(preview.rows(network, planned, sets))
 
   closed_days.close_before(top, planned.first_day)
   set_folders.provide(top, network, sets)
   day_links.apply(top, changes)
-  linked = changes.count(change => change.target is not none)
-  say("")
-  say("Linked {linked.with_noun("day", "days")}, and unlinked {changes.size - linked}.")
   sources.shelve(top, network, planned)
-  say("Shelved {planned.retired.size.with_noun("file", "files")}.")
   set_folders.remove_unused(top, day_links.linked_names(top))
+
+  // This comes last, so that a reader who leaves after the preview can't stop the work halfway.
+  linked = changes.count(change => change.target is not none)
+  say([
+    "",
+    "Linked {linked.with_noun("day", "days")}, and unlinked {changes.size - linked}.",
+    "Shelved {planned.retired.size.with_noun("file", "files")}.",
+  ])
   planned
 }
 
