@@ -1,5 +1,5 @@
 #!/bin/sh
-# Runs the built program with an output that fails.
+# Runs the built program with an output that fails, or that nobody reads.
 set -e
 
 mkdir -p net/timetables
@@ -14,3 +14,16 @@ for command in preview apply; do
   grep -q '^dayfolders: ' errors
   [ "$(ls -A net)" = timetables ]
 done
+
+# A preview that's too long for a pipe is left open in a pager, and apply runs meanwhile.
+awk 'BEGIN {
+  print "priority 0\nruns 2127-03-02"
+  for (n = 0; n < 10000; n++) printf "line L%0200d\n", n
+}' > net/timetables/long
+"$PROGRAM" preview net --at 2127-03-01T12:00 | {
+  read -r first_row
+  rm net/timetables/long
+  timeout 20 "$PROGRAM" apply net > out
+  cat > /dev/null
+}
+[ -L net/days/2127-03-01 ]
