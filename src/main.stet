@@ -55,6 +55,9 @@ fn plan_for(top: io.Folder, network: Network, at: zone.LocalTime) -> Plan {
 fn run_preview(dir: Path, at: zone.LocalTime?) -> Plan {
   claim never uses files except [files.read, io.Folder.lock]
 
+  // It holds the lock, so to wait for a slow reader here would hold up every `apply`.
+  claim never uses Console
+
   top = io.Folder.open_to_read(dir)
   _lock = top.lock(shared: true)
   network = Network(sources.load(top))
