@@ -52,8 +52,8 @@ fn plan_for(top: io.Folder, network: Network, at: zone.LocalTime) -> Plan {
   Plan(network, plan.first_remaining_day(network.files, at), first_open)
 }
 
-fn run_preview(dir: Path, at: zone.LocalTime?) -> Plan {
-  claim never uses files except [files.read, io.Folder.lock]
+fn read_plan(dir: Path, at: zone.LocalTime?) -> (Network, Plan) {
+  claim if succeeds { result.1.decides_every_day(result.0) }
 
   // It holds the lock, so to wait for a slow reader here would hold up every `apply`.
   claim never uses Console
@@ -62,6 +62,13 @@ fn run_preview(dir: Path, at: zone.LocalTime?) -> Plan {
   _lock = top.lock(shared: true)
   network = Network(sources.load(top))
   planned = if at is some(time) { plan_for(top, network, time) } else { plan_for_now(top, network) }
+  (network, planned)
+}
+
+fn run_preview(dir: Path, at: zone.LocalTime?) -> Plan {
+  claim never uses files except [files.read, io.Folder.lock]
+
+  (network, planned) = read_plan(dir, at)
   say(preview.rows(network, planned, daily_sets.of_plan(network, planned)))
   planned
 }
