@@ -121,6 +121,10 @@ fn absence(network: Network, companion: Text, day: Day) -> Absence? {
   none
 }
 
+spec fn are_true(absences: Map<Text, Absence?>, network: Network, day: Day) -> Bool {
+  every name, found in absences { (found is none) == applies(network, name, day) }
+}
+
 // A companion that applies is among the governing files, so its own companions are checked too.
 fn find_shortfalls(network: Network, governing: [FileId], day: Day) -> List<Shortfall> {
   proved require every file in governing { file < network.files.size }
@@ -132,10 +136,16 @@ fn find_shortfalls(network: Network, governing: [FileId], day: Day) -> List<Shor
     governing.has(each.file) and not has_companions(network, each.file, day)
   }
 
-  var shortfalls = List<Shortfall>()
+  // Many lines may require the same large companion, so each is checked only once.
+  var shortfalls = List<Shortfall>(), absences = Map<Text, Absence?>()
   for file in governing {
+    invariant are_true(absences, network, day)
+
     for companion in network.files[file].companions {
-      if absence(network, companion, day) is some(reason) {
+      invariant are_true(absences, network, day)
+
+      found = absences.get_or_insert_by(companion, () => absence(network, companion, day))
+      if found is some(reason) {
         shortfalls.push_unique(Shortfall { file, companion, reason })
       }
     }

@@ -1,6 +1,6 @@
 #!/bin/sh
 # Previews a year in which 2,000 lines require 2,000 bus lines, which are split among few files or
-# many. Each takes about a second, or most of a minute if a bus file is checked again for each line.
+# many. Each takes under a second, or most of a minute if a bus file is checked again for each line.
 set -e
 
 for changes in 1 40 2000; do
