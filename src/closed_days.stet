@@ -30,4 +30,13 @@ pub fn first_open_as_of(top: io.Folder, today: Day) -> Day? {
 }
 
 // It saves even if the date is the same, since the run that wrote it may have failed to sync it.
-pub fn close_before(top: io.Folder, day: Day) { top.save(record, "{calendar.date(day)}\n") }
+pub fn close_before(top: io.Folder, day: Day) {
+  claim before io.Folder.save(_, path, contents, _, durable) {
+    path == "first-open-day" and contents == "{calendar.date(day)}\n".bytes and durable
+  }
+
+  claim if succeeds { io.Folder.save returned _ }
+  claim never uses files except [io.Folder.save]
+
+  top.save(record, "{calendar.date(day)}\n")
+}

@@ -47,6 +47,10 @@ fn is_intact(
 }
 
 fn discard(top: io.Folder, name: Str) {
+  claim before io.Folder.rename(_, from, to, _, _) { from == "sets/{name}" and to == "sets/.trash" }
+  claim before io.Folder.remove_tree(_, path, _) { path == "sets/.trash" }
+  claim never uses files except [io.Folder.rename, io.Folder.remove_tree]
+
   top.rename("{folder}/{name}", trash)
   top.remove_tree(trash)
 }
@@ -86,6 +90,8 @@ fn build(top: io.Folder, network: Network, set: DailySet, edit written: Map<Assi
   publish_draft(top, set.name)
 }
 
+spec fn is_inside(path: Str) -> Bool { path.starts_with("sets/") }
+
 spec fn was_found_intact(set: DailySet) -> Bool {
   any is_intact(_, _, found, _) returned true { found == set }
 }
@@ -99,6 +105,24 @@ pub fn provide(top: io.Folder, network: Network, sets: [DailySet]) {
   claim if succeeds {
     every set in sets { was_found_intact(set) or was_built(set) }
   }
+
+  // It changes nothing outside sets/, so no dated link and no timetable.
+  claim before io.Folder.make_folders(_, path, _, _) { path == "sets" or is_inside(path) }
+  claim before io.Folder.save_new(_, path, _, _, _) { is_inside(path) }
+  claim before file_details.make_hard_link_in(_, _, path) { is_inside(path) }
+  claim before io.Folder.rename(_, from, to, _, _) { is_inside(from) and is_inside(to) }
+  claim before io.Folder.swap(_, from, to, _) { is_inside(from) and is_inside(to) }
+  claim before io.Folder.remove_tree(_, path, _) { is_inside(path) }
+  claim never uses files except [
+    files.read,
+    io.Folder.sync,
+    io.Folder.make_folders,
+    io.Folder.save_new,
+    file_details.make_hard_link_in,
+    io.Folder.rename,
+    io.Folder.swap,
+    io.Folder.remove_tree,
+  ]
 
   top.make_folders(folder)
 
@@ -126,6 +150,7 @@ pub fn provide(top: io.Folder, network: Network, sets: [DailySet]) {
 // Each edit to a timetable makes new sets, so the ones that it replaces would pile up.
 pub fn remove_unused(top: io.Folder, linked: Set<Text>) {
   claim before discard(_, name) { not linked.has(name) }
+  claim never uses files except [files.read, discard]
 
   for name in top.list_names(folder) {
     if daily_sets.is_set_name(name) and not linked.has(name) { discard(top, name) }
