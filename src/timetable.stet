@@ -131,9 +131,15 @@ spec fn has_arrival(services: Map<Text, Service>, arrival: Minute) -> Bool {
 
 // If the row is a train, one of the services has its arrival.
 spec fn is_counted(row: Str, services: Map<Text, Service>) -> Bool {
-  if row.words().first() == "train"
-      and parse_train(row.trim_prefix("train").trim()) returns arrival {
-    has_arrival(services, arrival)
+  if row.words().first() == "train" {
+    parse_train(row.trim_prefix("train").trim()) returns arrival and has_arrival(services, arrival)
+  }
+}
+
+// If the row requires a file, that's one of the companions.
+spec fn is_listed(row: Str, companions: [Text]) -> Bool {
+  if row.words().first() == "requires" {
+    any name in companions { name == row.trim_prefix("requires").trim() }
   }
 }
 
@@ -148,6 +154,9 @@ fn Draft.add_row(edit self, row: Str) {
   claim every arrival: Minute {
     if has_arrival(old @services, arrival) { has_arrival(@services, arrival) }
   }
+
+  claim if succeeds { is_listed(row, @companions) }
+  claim every name in old @companions { @companions.has(name) }
 
   if row.chars.any(is_line_break) {
     fail Refusal { message: "a row has to end with LF or CR LF" }
@@ -182,10 +191,16 @@ pub fn parse(name: Str, text: Str) -> Timetable {
     every row in text.trim_prefix("\u{feff}").lines() { is_counted(row.trim(), result.services) }
   }
 
+  // No companion is lost, so a change can't appear without it.
+  claim if succeeds {
+    every row in text.trim_prefix("\u{feff}").lines() { is_listed(row.trim(), result.companions) }
+  }
+
   var draft = Draft {}
   rows = text.trim_prefix("\u{feff}").lines()
   for index, row in rows {
     invariant every done in rows[..index] { is_counted(done.trim(), draft.services) }
+    invariant every done in rows[..index] { is_listed(done.trim(), draft.companions) }
 
     draft.add_row(row.trim()) catch e {
       message: Text = match e {
