@@ -252,6 +252,25 @@ test "a set that was changed by hand is rebuilt" with scenarios {
   })
 }
 
+test "a day has its rebuilt folder even if the old one can't be deleted" with scenarios {
+  can_swap = each(true, false)
+  with_tool(() => {
+    main_host().edit_disk(disk => { disk.supports_swaps = can_swap })
+    expect_apply()
+    set = (link_of(1) else panic("it was linked")).replace("../sets/", "")
+    write_file("net/sets/{set}/locked/notes", "by hand")
+    main_host().run_function(
+      () => file_details.set_metadata(
+        io.Folder.open_to_edit("net"),
+        "sets/{set}/locked",
+        mode: 0o555,
+      )
+    )
+    expect run_command("apply net").exit_code == 2
+    expect published(1) == regular_day
+  })
+}
+
 type Substitute = nothing | file | folder | link_to_original | broken_link
 
 fn substitute(path: Str, kind: Substitute) {
