@@ -58,6 +58,12 @@ fn discard(top: io.Folder, name: Str) {
 // Days may link to an old folder of this name, so the two change places in one step. On a disk
 // that can't do that, such as NFS, the name is missing for a moment.
 fn publish_draft(top: io.Folder, name: Str) {
+  // Deleting can be slow or fail, so it waits until the new folder is in place.
+  claim before io.Folder.remove_tree(_, _, _) {
+    io.Folder.swap returned true
+      or any io.Folder.rename(_, from, _, _, _) returned _ { from == draft }
+  }
+
   path = "{folder}/{name}"
   if top.exists(path) {
     if top.swap(draft, path) {
