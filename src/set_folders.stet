@@ -65,16 +65,15 @@ fn publish_draft(top: io.Folder, name: Str) {
   }
 
   path = "{folder}/{name}"
-  if top.exists(path) {
-    if top.swap(draft, path) {
-      top.remove_tree(draft)
-      return
-    }
-
-    discard(top, name)
+  if not top.exists(path) {
+    top.rename(draft, path)
+  } else if top.swap(draft, path) {
+    top.remove_tree(draft)
+  } else {
+    top.rename(path, trash)
+    top.rename(draft, path)
+    top.remove_tree(trash)
   }
-
-  top.rename(draft, path)
 }
 
 // Most lines are the same in most sets, so each extract is written once and then hard-linked.
