@@ -51,18 +51,19 @@ A train belongs to the day on which it starts, so Sunday's 23:46 above is in Sun
 A day is *open* if it isn't over and no earlier run has closed it. Proved, for any timetables:
 - **Calendars.** A file runs on a date exactly if a `runs` period has that date and its weekday, and no `except` period does.
 - **Each day.** Every open day in a calendar is decided. Unless it's blocked, each running line gets exactly one file, which outranks all the others, and each of those files has its companions. A tie for the highest priority blocks its day, and a day is only blocked by a tie or by a companion that doesn't apply.
+- **Companions.** No `requires` row is lost when a file is read.
 - **Night trains.** A day is over once it's 05:00 the next morning and all of its trains are due to have arrived, and not before. No `train` row's arrival is left out of that, and one that's written earlier than its departure counts as after midnight.
 - **Sharing.** Two open days that get a folder have the same set exactly if the same files govern their lines.
 - **Links.** If `apply` ends without an error, each open day that has a running line and isn't blocked is linked to its own set, and every other open day has no link. It makes or removes no other dated link.
 - **Past days.** No link is changed for a day that's over, or that's before the date in first-open-day. That date never goes back, and is saved before any link or timetable is touched.
 - **The shelf.** No file that's moved governs, or ties for, any line on a day that isn't over. The files that are moved are the ones that the plan retired, and all of them if `apply` ends without an error. Unless a day is blocked, or was closed before it was over, those are all the files that govern no open day. Shelving doesn't delete or replace a file.
-- **Order.** `apply` has built each set, or found it intact, before it changes a link. It finishes the links before it shelves, or removes unused sets. `preview` only reads.
+- **Order.** `apply` has built each set, or found it intact, before it changes a link. It finishes the links before it shelves, or removes unused sets. Building and removing sets changes nothing outside sets/. `preview` only reads.
 
 The proofs start from what was read, and stop at the calls that make a link, remove one or move a file. They suppose that nobody else changes the folder meanwhile. Only tested:
-- The rest of reading: a file's dates, priority, companions and lines, the Swiss time, the links that are already there, and that first-open-day reads back as it was saved.
+- The rest of reading: where a row ends, a file's dates, priority and lines, that it has no companions but those it names, the Swiss time, the links that are already there, and that first-open-day reads back as it was saved.
 - What's inside a set's folder, that a set is named by its contents and so is shared with past days, and which sets are still linked and so are kept.
 - Which files a blocked or closed day keeps beyond those that have it in their calendars, and that shelving changes no open day's files.
-- The preview's text and the exit code.
+- The preview's text, the exit code, and what happens if the output fails or isn't read.
 - What's on the disk afterward. It's compared with a model after each run of a generated history, in which files are edited and the clock moves on or back. Those files have weekdays, exceptions, two companions and night trains.
 - Kills, power cuts, disk errors and two runs at once: each day has its whole old folder or its whole new one, though an interrupted run may leave some days old and some new. NOTES.md has an exception for disks such as NFS.
 
