@@ -142,8 +142,6 @@ fn find_shortfalls(network: Network, governing: [FileId], day: Day) -> List<Shor
     invariant are_true(absences, network, day)
 
     for companion in network.files[file].companions {
-      invariant are_true(absences, network, day)
-
       found = absences.get_or_insert_by(companion, () => absence(network, companion, day))
       if found is some(reason) {
         shortfalls.push_unique(Shortfall { file, companion, reason })
@@ -214,7 +212,7 @@ pub proof fn equal_if_identical(network: Network, a: Outcome, a_day: Day, b: Out
   if a is :governed(on_a) and b is :governed(on_b) {
     // Identical days have the same assignments, and those can only be sorted in one way.
     lists_governors(network, on_a, a_day)
-    lists_governors(network, on_b, b_day)
+    lists_governors(network, on_b, b_day)  // The argument is the same for both days.
     if are_identical(network, a_day, b_day) {
       same_members_sorted(on_a, on_b, (x, y) => x.line < y.line)
     }

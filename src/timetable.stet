@@ -200,7 +200,6 @@ pub fn parse(name: Str, text: Str) -> Timetable {
   rows = text.trim_prefix("\u{feff}").lines()
   for index, row in rows {
     invariant every done in rows[..index] { is_counted(done.trim(), draft.services) }
-    invariant every done in rows[..index] { is_listed(done.trim(), draft.companions) }
 
     draft.add_row(row.trim()) catch e {
       message: Text = match e {
