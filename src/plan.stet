@@ -295,3 +295,12 @@ pub fn Plan.new(network: Network, first_remaining: Day, first_open: Day? = none)
 pub fn Plan.has_blocked_days(self) -> Bool {
   @groups.any((decided, _) => decided is :blocked(_, _))
 }
+
+pub fn Plan.blocked_days(self) -> Set<Day> {
+  var blocked = Set<Day>()
+  for decided, days in @groups {
+    if decided is :blocked(_, _) { blocked.extend(days) }
+  }
+
+  blocked
+}

@@ -45,7 +45,7 @@ fn set_sections(network: Network, sets: [DailySet]) -> List<List<Text>> {
   sections
 }
 
-fn section(title: Str, details: [Text], days: [Day]) -> List<Text> {
+pub fn section(title: Str, details: [Text], days: [Day]) -> List<Text> {
   var rows: List<Text> = [title]
   rows.extend(details)
   rows + date_rows(days)
@@ -66,16 +66,35 @@ fn shortfall_row(network: Network, shortfall: Shortfall) -> Text {
   "  {network.files[shortfall.file].name} requires {shortfall.companion}, which {reason}"
 }
 
+pub fn closed_sections(plan: Plan) -> List<List<Text>> {
+  if plan.closed.is_empty() { return [] }
+  title = "Closed by an earlier run, {count_of(plan.closed)}:"
+  [section(title, ["  not over yet, but too late for any change"], plan.closed)]
+}
+
+pub fn blocked_section(
+  network: Network,
+  clashes: [Clash],
+  shortfalls: [Shortfall],
+  days: [Day],
+) -> List<Text> {
+  reasons = clashes.map(each => clash_row(network, each))
+    + shortfalls.map(each => shortfall_row(network, each))
+  section("BLOCKED, {count_of(days)}:", reasons, days)
+}
+
+pub fn shelf_sections(network: Network, plan: Plan) -> List<List<Text>> {
+  if plan.retired.is_empty() { return [] }
+  names = plan.retired.map(id => "  {network.files[id].name}")
+  [section("To shelve, with no remaining date to govern:", names, [])]
+}
+
 pub fn rows(network: Network, plan: Plan, sets: [DailySet]) -> List<Text> {
   set_count = sets.size.with_noun("distinct set", "distinct sets")
   var sections: List<List<Text>> = [
     ["From operating day {calendar.date(plan.first_day)}: {set_count}"],
   ]
-  if not plan.closed.is_empty() {
-    title = "Closed by an earlier run, {count_of(plan.closed)}:"
-    sections.push(section(title, ["  not over yet, but too late for any change"], plan.closed))
-  }
-
+  sections.append(closed_sections(plan))
   sections.append(set_sections(network, sets))
   for decided, days in plan.groups {
     match decided {
@@ -83,17 +102,11 @@ pub fn rows(network: Network, plan: Plan, sets: [DailySet]) -> List<Text> {
         sections.push(section("No line runs, {count_of(days)}:", [], days))
       }
       :blocked(clashes, shortfalls) => {
-        reasons = clashes.map(each => clash_row(network, each))
-          + shortfalls.map(each => shortfall_row(network, each))
-        sections.push(section("BLOCKED, {count_of(days)}:", reasons, days))
+        sections.push(blocked_section(network, clashes, shortfalls, days))
       }
     }
   }
 
-  if not plan.retired.is_empty() {
-    names = plan.retired.map(id => "  {network.files[id].name}")
-    sections.push(section("To shelve, with no remaining date to govern:", names, []))
-  }
-
+  sections.append(shelf_sections(network, plan))
   sections.join([""])
 }

@@ -1,0 +1,75 @@
+import ./samples { march, sample }
+import ./timetable { Timetable }
+
+// March 1 isn't over, and `first_open` is in March too.
+fn report_of(before: List<Timetable>, after: List<Timetable>, first_open: Int = 1) -> Text {
+  (earlier, network) = (Network(before), Network(after))
+  built = daily_sets.of_plan(earlier, Plan(earlier, march(first_open)))
+  plan = Plan(network, march(1), march(first_open))
+  text(network, plan, daily_sets.of_plan(network, plan), day_folders.of_sets(earlier, built))
+}
+
+test "with no change, there's only the count" {
+  files: List<Timetable> = [sample("regular", 0, "S1", 1, 5)]
+  expect report_of(files, files) == "Days changed: 0\n"
+  expect report_of([], []) == "Days changed: 0\n"
+}
+
+test "the sections come in order, and each changed day counts once" {
+  regular = sample("regular", 0, "S1 S2", 1, 5)
+  after: List<Timetable> = [
+    regular,
+    sample("fair", 5, "S1 S2", 1, 3),
+    sample("race\u{1b}", 9, "S1", 5, 6, requires: "bus"),
+  ]
+  expect report_of([regular], after, first_open: 2) == """
+    Closed by an earlier run, 1 day:
+      not over yet, but too late for any change
+      on 2027-03-01
+
+    S1: regular -> fair
+      on 2027-03-02..2027-03-03
+
+    S2: regular -> fair
+      on 2027-03-02..2027-03-03
+
+    Blocked, so withdrawn:
+      on 2027-03-05
+
+    BLOCKED, 2 days:
+      race\u{fffd} requires bus, which isn't among the timetables
+      on 2027-03-05..2027-03-06
+
+    Days changed: 3
+
+    """
+}
+
+test "a train is shown as it's written, but for what could mislead a terminal" {
+  expect escaped("train 1\t05:00 Zürich \\ \u{fffd}") == "train 1\t05:00 Zürich \\ \u{fffd}"
+  expect escaped("a\u{1b}[2K\r\u{202e}") == `a\u{1b}[2K\u{d}\u{202e}`
+  expect escaped(`a\u{1b}`) == `a\u{5c}u{1b}`
+}
+
+// Reads back what `escaped` wrote.
+fn unescaped(shown: Str) -> Text {
+  (plain, some(rest)) = shown.cut_text(`\u{`) else return shown
+  (code, some(after)) = rest.cut('}') else panic("a code is closed")
+  char = Char.of(u32(code.parse_digits(16) else panic("it's hex"))) else panic("it's a character")
+  "{plain}{char}{unescaped(after)}"
+}
+
+table Piece | written: Str {
+  backslash | `\`
+  letter    | "u"
+  opening   | `\u{`
+  brace     | `{`
+  closing   | "1b}"
+  escape    | "\u{1b}"
+}
+
+test "every train can be read back from how it's shown" (pieces: List<Piece>, rest: Text) {
+  train = pieces.map(piece => piece.written).join("") + rest
+  expect unescaped(escaped(train)) == train
+  expect escaped(train).chars.all(char => char == '\t' or not char.is_unsafe_to_print())
+}
