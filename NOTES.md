@@ -44,6 +44,6 @@
 - A second run on the same folder waits for a running `apply`, even one that's waiting for its output to be read. An unread `preview` or `changes` holds up nobody.
 - In the report, a line's file differs if any byte does. So trains that were only reordered, or a comment that was added by hand, give a section with no train rows.
 - A published line's file is a plain file with the name that `apply` would give it, such as `S1.txt`. So `s1.txt`, `notes.txt`, a folder and a link are ignored. Its trains are the rows whose first word is `train`.
-- A link that was made by hand counts by where it leads. A set is a real folder in sets/ with a set's name, so a link to any other folder gives its day an empty one in the report.
+- A link that was made by hand counts by where it leads. A set is a real folder in sets/ with a set's name, so a link to any other folder, or one that leaves DIR on its way, gives its day an empty one in the report.
 - An approval covers the report alone. Files are shelved as usual, though the report doesn't list them.
 - If `apply --approved` is interrupted after it has changed some days, the approved report no longer fits. The rest needs a new report, or a plain `apply`.

@@ -5,7 +5,7 @@ import ./calendar { Day }
 import ./daily_sets { DailySet }
 import ./set_folders
 
-const folder = "days"
+pub const folder = "days"
 const draft = "days/.draft"
 
 // Without a target, the day's link is removed.

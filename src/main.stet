@@ -11,6 +11,8 @@ import ./day_links
 import ./network { Network }
 import ./plan { Plan }
 import ./preview
+import ./published
+import ./report
 import ./set_folders
 import ./sources
 import ./timetable
@@ -18,7 +20,8 @@ import ./timetable
 // Builds each operating day's folder from the files in DIR/timetables.
 type Command =
   | preview(dir: cli.File, PreviewOptions)  // show the daily sets, and change nothing
-  | apply(dir: cli.File)                    // show them, link the days and shelve unused files
+  | changes(dir: cli.File, PreviewOptions)  // report what apply would change, and change nothing
+  | apply(dir: cli.File)                    // show the sets, link the days and shelve unused files
 
 data PreviewOptions {
   at: zone.LocalTime?,  // a Swiss time to use in place of now, such as 2027-03-06T00:30
@@ -46,7 +49,8 @@ fn plan_for_now(top: io.Folder, network: Network) -> Plan {
 }
 
 // A record that's later than the chosen date can't have been there yet, so it's left out.
-fn plan_for(top: io.Folder, network: Network, at: zone.LocalTime) -> Plan {
+fn plan_for(top: io.Folder, network: Network, chosen: zone.LocalTime?) -> Plan {
+  at = chosen else return plan_for_now(top, network)
   recorded = closed_days.first_open(top)
   first_open = if recorded is some(day) and day > at.date.day_number() { none } else { recorded }
   Plan(network, plan.first_remaining_day(network.files, at), first_open)
@@ -61,7 +65,7 @@ fn read_plan(dir: Path, at: zone.LocalTime?) -> (Network, Plan) {
   top = io.Folder.open_to_read(dir)
   _lock = top.lock(shared: true)
   network = Network(sources.load(top))
-  planned = if at is some(time) { plan_for(top, network, time) } else { plan_for_now(top, network) }
+  planned = plan_for(top, network, at)
   (network, planned)
 }
 
@@ -70,6 +74,26 @@ fn run_preview(dir: Path, at: zone.LocalTime?) -> Plan {
 
   (network, planned) = read_plan(dir, at)
   say(preview.rows(network, planned, daily_sets.of_plan(network, planned)))
+  planned
+}
+
+fn read_report(dir: Path, at: zone.LocalTime?) -> (Text, Plan) {
+  // It holds the lock, as `read_plan` does.
+  claim never uses Console
+
+  top = io.Folder.open_to_read(dir)
+  _lock = top.lock(shared: true)
+  network = Network(sources.load(top))
+  planned = plan_for(top, network, at)
+  sets = daily_sets.of_plan(network, planned)
+  (report.text(network, planned, sets, published.read(dir, top, planned.first_day)), planned)
+}
+
+fn run_changes(dir: Path, at: zone.LocalTime?) -> Plan {
+  claim never uses files except [files.read, io.Folder.lock]
+
+  (text, planned) = read_report(dir, at)
+  io.write_stdout(text)
   planned
 }
 
@@ -176,6 +200,7 @@ fn run_apply(dir: Path) -> Plan {
 fn run(command: Command) -> Plan {
   match command {
     :preview(dir, options) => run_preview(dir.path(), options.at)
+    :changes(dir, options) => run_changes(dir.path(), options.at)
     :apply(dir) => run_apply(dir.path())
   }
 }

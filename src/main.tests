@@ -187,7 +187,7 @@ test "apply links each day, and identical days share a folder" with scenarios {
 
 test "a run whose reader has gone says so, and changes nothing" with scenarios {
   with_tool(() => {
-    process = start_command(each("apply net", "preview net"))
+    process = start_command(each("apply net", "preview net", "changes net"))
     process.close_output()
     expect process.wait_for_exit(10s) == 2
     expect process.stderr().starts_with("dayfolders: standard output: ")
@@ -380,7 +380,7 @@ test "a clock that's set back reopens no day" with scenarios {
     expect published(2) == works_day
 
     move_clock(-5h)
-    expect run_command(each("apply net", "preview net")) == failure(
+    expect run_command(each("apply net", "preview net", "changes net")) == failure(
       "net/first-open-day: 2027-03-03 is still to come, so correct the clock or this date"
     )
     expect published(2) == works_day
@@ -434,6 +434,178 @@ test "a link that was made by hand keeps its set, and other entries in days/ sta
     expect link_of(2) != target
     expect names_in("net/sets").has(target.replace("../sets/", ""))
     expect read_file("net/days/2027-02-01") == "a past day, by hand"
+  })
+}
+
+const first_report = """
+  EV1: (none) -> bus
+    + train 9 28:50 05:30
+    on 2027-03-02
+
+  S1: (none) -> regular
+    + train 1 23:46 00:18 Bern - Thun
+    on 2027-03-01..2027-03-03 mon,wed
+
+  S1: (none) -> works
+    on 2027-03-02
+
+  S3: (none) -> regular
+    + train 3 05:30 06:08
+    on 2027-03-01..2027-03-03
+
+  Days changed: 3
+
+  """
+
+fn expect_report(text: Str, options: Str = "") {
+  expect run_command("changes net{options}") == CommandResult { stdout: text }
+}
+
+// The path of the set that this day of March links to.
+fn set_of(day: Int) -> Text {
+  (link_of(day) else panic("it was linked")).replace("..", "net")
+}
+
+test "changes only reads, and finds nothing straight after an apply" with scenarios {
+  with_tool(() => {
+    expect_report(first_report)
+    expect names_in("net") == ["timetables"]
+    expect_apply()
+    expect_report("Days changed: 0\n")
+  })
+}
+
+test "changes leaves out the days that are past or closed" with scenarios {
+  with_tool(() => {
+    expect_apply()
+    write_file("net/timetables/regular", regular.replace("05:30", "05:31"))
+    retimed = "S3: regular -> regular\n  - train 3 05:30 06:08\n  + train 3 05:31 06:08\n"
+    expect_report("{retimed}  on 2027-03-03\n\nDays changed: 1\n", " --at 2027-03-03T05:31")
+
+    move_clock(44h)  // It's 06:00 on March 3.
+    expect_apply()
+    write_file("net/timetables/sleeper", sleeper)
+    expect_report("""
+      Closed by an earlier run, 1 day:
+        not over yet, but too late for any change
+        on 2027-03-02
+
+      Days changed: 0
+
+      """)
+  })
+}
+
+test "changes shows what was edited by hand in a day's folder" with scenarios {
+  with_tool(() => {
+    expect_apply()
+    remove_file("{set_of(2)}/S1.txt")
+    remove_file("{set_of(2)}/EV1.txt")
+    write_file("{set_of(2)}/EV1.txt", "# from bus\nline EV1\ntrain 9 28:55 05:30\n")
+    write_file("{set_of(2)}/S9.txt", concat(["train 4\tZ", [0xfc], "rich"]))
+    expect_report("""
+      EV1: bus -> bus
+        - train 9 28:55 05:30
+        + train 9 28:50 05:30
+        on 2027-03-02
+
+      S1: (none) -> works
+        on 2027-03-02
+
+      S9: ? -> (none)
+        - train 4\tZ\\u\{10fefc}rich
+        on 2027-03-02
+
+      Days changed: 1
+
+      """)
+    expect_apply()
+    expect_report("Days changed: 0\n")
+  })
+}
+
+test "changes ignores the entries that aren't a line's file" with scenarios {
+  with_tool(() => {
+    expect_apply()
+    for name in [
+      "notes.txt", "s1.txt", "S1 copy.txt", "S1.txt~", ".S1.txt", "S9", "S8.txt/S7.txt",
+    ] {
+      write_file("{set_of(1)}/{name}", regular_s1)
+    }
+
+    expect_report("Days changed: 0\n")
+  })
+}
+
+test "a day's folder counts as empty if anything else is in its set's place" with scenarios {
+  (inside, kind) = (each("", "/S3.txt"), each(Substitute.all))
+  with_tool(() => {
+    expect_apply()
+    path = set_of(2).trim_prefix("net/") + inside
+    main_host().run_function(() => substitute(path, kind))
+    others = "EV1: (none) -> bus\n  + train 9 28:50 05:30\n  on 2027-03-02\n\n"
+      + "S1: (none) -> works\n  on 2027-03-02\n\n"
+    s3 = "S3: (none) -> regular\n  + train 3 05:30 06:08\n  on 2027-03-02\n\nDays changed: 1\n"
+    if inside == "" {
+      expect_report(others + s3)
+    } else if kind is :file {
+      expect_report(s3.replace("(none)", "?"))
+    } else {
+      expect_report(s3)
+    }
+  })
+}
+
+test "a link that was made by hand counts by where it leads" with scenarios {
+  (written, leads_to_set) = each(
+    ("../SET/", true),
+    ("2027-03-01", true),
+    ("2027-03-09", false),
+    ("../timetables", false),
+    ("../SET/S1.txt", false),
+  )
+  with_tool(() => {
+    expect_apply()
+    target = written.replace("SET", set_of(1).trim_prefix("net/"))
+    main_host().run_function(
+      () => file_details.make_symlink_below(
+        io.Folder.open_to_edit("net"),
+        "days/2027-03-09",
+        target,
+      )
+    )
+    going = "S1: regular -> (none)\n  - train 1 23:46 00:18 Bern - Thun\n  on 2027-03-09\n\n"
+      + "S3: regular -> (none)\n  - train 3 05:30 06:08\n  on 2027-03-09\n\nDays changed: 1\n"
+    expect_report(if leads_to_set { going } else { "Days changed: 0\n" })
+  })
+}
+
+test "a blocked day is withdrawn even if its link leads to no set" with scenarios {
+  with_tool(() => {
+    expect_apply()
+    path = set_of(2).trim_prefix("net/")
+    main_host().run_function(() => substitute(path, :nothing))
+    remove_file("net/timetables/bus")
+    outcome = run_command("changes net")
+    expect outcome.exit_code == 1
+    expect outcome.stdout.starts_with("Blocked, so withdrawn:\n  on 2027-03-02\n\nBLOCKED")
+    expect outcome.stdout.ends_with("Days changed: 1\n")
+  })
+}
+
+test "whatever stops apply before it changes anything stops changes too" with scenarios {
+  (path, contents) = each(
+    ("timetables/typo", ""),
+    ("days/2027-03-02/mine", "by hand"),
+    ("days", "a file"),
+    ("first-open-day", "yesterday"),
+    ("first-open-day", "2027-03-02"),
+  )
+  with_tool(() => {
+    write_file("net/{path}", contents)
+    outcome = run_command("changes net")
+    expect (outcome.exit_code, outcome.stdout) == (2, "")
+    expect outcome == run_command("apply net")
   })
 }
 

@@ -4,6 +4,7 @@ import io
 import ./daily_sets { DailySet }
 import ./network { Network }
 import ./outcome { Assignment }
+import ./timetable
 
 pub const folder = "sets"
 
@@ -14,6 +15,12 @@ const trash = "sets/.trash"
 const read_only = 0o444
 
 fn file_name(assignment: Assignment) -> Text { "{assignment.line}.txt" }
+
+// Returns none if `build` gives no line's file this name.
+pub fn line_of(name: Str) -> Text? {
+  line = try name.strip_suffix(".txt")
+  if timetable.parse_line_name(line) == line { line } else { none }
+}
 
 // `checked` has the inodes that were found right, so that a file which sets share is read only
 // once.

@@ -94,7 +94,7 @@ fn parse_train(text: Str) -> Minute {
 }
 
 // A line's name becomes a file's name. It's kept in capitals, or s1 and S1 would be two lines.
-fn parse_line_name(text: Str) -> Text? {
+pub fn parse_line_name(text: Str) -> Text? {
   is_valid = text.bytes.all(byte => byte.is_letter() or byte.is_digit() or byte is '-' | '_' | '.')
   if is_valid and not text.is_empty() and not text.starts_with(".") {
     text.upper_ascii()
