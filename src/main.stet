@@ -21,17 +21,24 @@ import ./timetable
 type Command =
   | preview(dir: cli.File, PreviewOptions)  // show the daily sets, and change nothing
   | changes(dir: cli.File, PreviewOptions)  // report what apply would change, and change nothing
-  | apply(dir: cli.File)                    // show the sets, link the days and shelve unused files
+  | apply(dir: cli.File, ApplyOptions)      // show the sets, link the days and shelve unused files
 
 data PreviewOptions {
   at: zone.LocalTime?,  // a Swiss time to use in place of now, such as 2027-03-06T00:30
 }
 
+data ApplyOptions {
+  approved: cli.File?,  // a saved report; change nothing unless it's what changes would print now
+}
+
 Command is cli.Cli
 PreviewOptions is cli.Cli { at as "--at TIME" }
+ApplyOptions is cli.Cli { approved as "--approved FILE" }
 
 const exit_blocked: u8 = 1
 const exit_failed: u8 = 2
+
+data NotApproved {}
 
 fn swiss_time() -> zone.LocalTime {
   switzerland = tzdata.load("Europe/Zurich") else panic("the time zone is built in")
@@ -97,7 +104,8 @@ fn run_changes(dir: Path, at: zone.LocalTime?) -> Plan {
   planned
 }
 
-fn run_apply(dir: Path) -> Plan {
+// `approved` is the saved report, if there is one.
+fn run_apply(dir: Path, approved: List<u8>?) -> Plan {
   // Nothing is changed until the sets have been shown, and no print can end the run unannounced.
   claim before closed_days.close_before(_, _) { io.write_stdout returned _ }
   claim never uses Console except [io.write_stdout]
@@ -179,7 +187,15 @@ fn run_apply(dir: Path) -> Plan {
   sets = daily_sets.of_plan(network, planned)
   changes =
     day_links.changes(day_links.read_targets(top, planned.first_day), sets, planned.first_day)
-  say(preview.rows(network, planned, sets))
+  if approved is some(saved) {
+    // What's checked and what's published come from one reading of the timetables, under one lock.
+    text = report.text(network, planned, sets, published.read(dir, top, planned.first_day))
+    if not report.is_saved_as(text, saved) { fail NotApproved {} }
+    io.write_stdout(text)
+    for section in preview.shelf_sections(network, planned) { say([""] + section) }
+  } else {
+    say(preview.rows(network, planned, sets))
+  }
 
   closed_days.close_before(top, planned.first_day)
   set_folders.provide(top, network, sets)
@@ -201,7 +217,11 @@ fn run(command: Command) -> Plan {
   match command {
     :preview(dir, options) => run_preview(dir.path(), options.at)
     :changes(dir, options) => run_changes(dir.path(), options.at)
-    :apply(dir) => run_apply(dir.path())
+    :apply(dir, options) => {
+      // It's read before the lock is taken, since it may be a pipe from `changes`.
+      approved = options.approved.map(file => io.read(file.path()))
+      run_apply(dir.path(), approved)
+    }
   }
 }
 
@@ -211,6 +231,7 @@ fn main() -> u8 {
     message: Text = match e {
       io.Error(failure) => failure.unquoted()
       timetable.Mistake(mistake) => mistake.text()
+      NotApproved(_) => "the changes aren't the ones approved, so nothing was changed"
       sources.EditedMeanwhile(_) => "the timetables changed during the run, so run it again"
       day_links.NotALink(entry) => "{entry.path}: isn't a link, so move it away first"
       closed_days.NotADate(record) => "{record.path}: expected a date such as 2027-03-01"

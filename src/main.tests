@@ -1,6 +1,7 @@
 // These tests run the real main on a simulated machine. Its clock starts on Monday 2027-03-01, at
 // 10:00 in Switzerland.
 import file_details
+import sim
 import server/scenarios {
   CommandResult, check_concurrent, main_host, move_clock, read_file, remove_file, run_command,
   start_command, write_file,
@@ -609,6 +610,104 @@ test "whatever stops apply before it changes anything stops changes too" with sc
   })
 }
 
+const apply_approved = "apply net --approved ok"
+
+fn approve() { write_file("ok", run_command("changes net").stdout) }
+
+// Every entry below net/, with its size, time and inode.
+fn snapshot() -> List<(Text, io.Stat)> {
+  main_host().run_function(
+    () => io.Folder.open_to_read("net").walk("", _ => true).map(entry => (entry.name, entry.stat))
+  )
+}
+
+fn expect_refusal(message: Str = "the changes aren't the ones approved, so nothing was changed") {
+  before = snapshot()
+  expect run_command(apply_approved) == failure(message)
+  expect snapshot() == before
+}
+
+test "an approved apply prints the report, the files to shelve and its last rows" with scenarios {
+  with_tool(() => {
+    write_file("ok", first_report.replace("\n", each("\n", "\r\n")))
+    expect run_command(apply_approved) == CommandResult {
+      stdout: "{first_report}\nTo shelve, with no remaining date to govern:\n  carnival\n\n"
+        + "Linked 3 days, and unlinked 0.\nShelved 1 file.\n",
+    }
+
+    expect (published(1), published(2)) == (regular_day, works_day)
+    expect_refusal()  // Those changes have been made.
+  })
+}
+
+test "an approval that's unreadable or isn't the report changes nothing" with scenarios {
+  with_tool(() => {
+    expect_refusal("ok: no such file or folder")
+    write_file("ok", concat([first_report, [0xff]]))
+    expect_refusal()
+    expect names_in("net") == ["timetables"]
+  })
+}
+
+type Event = timetable_edited | day_ended | set_edited | applied
+
+test "an approval lapses if the changes are no longer the same" with scenarios {
+  event = each(Event.all)
+  with_tool(() => {
+    prepare_every_kind_of_change()
+    approve()
+    match event {
+      :timetable_edited => write_file("net/timetables/bus", bus.replace("28:50", "28:51"))
+      :day_ended => move_clock(24h)
+      :set_edited => remove_file("{set_of(2)}/EV1.txt")
+      :applied => expect_apply()
+    }
+
+    expect_refusal()
+  })
+}
+
+test "an approval doesn't fit a train that differs only in a control character" with scenarios {
+  (approved, other) = each(("\t", "\u{1}"), ("\u{1}", "\u{2}"), ("\u{1}", `\u{1}`))
+  with_tool(() => {
+    write_file("net/timetables/bus", "{bus} Bern{approved}Thun")
+    approve()
+    write_file("net/timetables/bus", "{bus} Bern{other}Thun")
+    expect_refusal()
+  })
+}
+
+test "an approved apply whose reader has gone changes nothing" with scenarios {
+  with_tool(() => {
+    approve()
+    process = start_command(apply_approved)
+    process.close_output()
+    expect process.wait_for_exit(10s) == 2
+    expect names_in("net") == ["timetables"]
+  })
+}
+
+test "an edit at any point of an approved apply isn't published" with scenarios {
+  set_time_limit(120s)
+  operation = each(1..=200)
+  with_tool(() => {
+    approve()
+    (outcome, edited) = sim.pause_at_file_operation(
+      operation,
+      1m,
+      () => run_command(apply_approved),
+      _ => write_file("net/timetables/regular", regular.replace("06:08", "06:09")),
+    )
+
+    if operation == 200 { expect edited is none }  // So no operation was left out.
+    if outcome.stdout.is_empty() {
+      expect (outcome.exit_code, names_in("net")) == (2, ["timetables"])
+    } else {
+      expect [1, 2, 3].map(day => published(day) else "") == [regular_day, works_day, regular_day]
+    }
+  })
+}
+
 // Leaves the next run with a day to relink, a day to unlink, a file to shelve and sets to remove.
 fn prepare_every_kind_of_change() {
   expect_apply()
@@ -681,6 +780,21 @@ test "two commands at once act as if one ran after the other" with scenarios {
   with_tool(() => {
     prepare_every_kind_of_change()
     check_concurrent("{first} net", "{second} net")
+  })
+}
+
+test "a report or an approved apply acts wholly before or after another apply" with scenarios {
+  set_time_limit(120s)
+  (first, second) = each(
+    (apply_approved, "apply net"),
+    ("apply net", apply_approved),
+    ("apply net", "changes net"),
+    ("changes net", "apply net"),
+  )
+  with_tool(() => {
+    prepare_every_kind_of_change()
+    approve()
+    check_concurrent(first, second)
   })
 }
 

@@ -64,3 +64,6 @@ pub fn text(network: Network, plan: Plan, sets: [DailySet], published: DayFolder
   withdrawn = published.days.keys().filter(day => blocked.has(day)).sorted()
   sections(network, plan, differences, withdrawn).join([""]).map(row => "{row}\n").join("")
 }
+
+// A report has no CR of its own, so any that's left in `saved` makes it differ.
+pub fn is_saved_as(report: Str, saved: [u8]) -> Bool { saved.replace("\r\n", "\n") == report.bytes }

@@ -73,3 +73,11 @@ test "every train can be read back from how it's shown" (pieces: List<Piece>, re
   expect unescaped(escaped(train)) == train
   expect escaped(train).chars.all(char => char == '\t' or not char.is_unsafe_to_print())
 }
+
+test "a saved report has to be exact, but for CR LF" {
+  report = "S1: a -> b\n\nDays changed: 1\n"
+  expect is_saved_as(report, each(report, report.replace("\n", "\r\n"), report.replace("b", "b\r")))
+  altered =
+    each("", report.trim(), "{report}\n", "\u{feff}{report}", report.replace("\n", "\r\r\n"))
+  expect not is_saved_as(report, altered)
+}
