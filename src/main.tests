@@ -7,6 +7,7 @@ import server/scenarios {
   start_command, write_file,
 }
 import ./model { Files, SmallFile, SmallNumber }
+import ./samples { march }
 
 const regular = """
   priority 0
@@ -837,6 +838,37 @@ fn Expected.apply(edit self) -> Int {
   exit_code
 }
 
+fn date_rows(days: [Int]) -> Text {
+  calendar.summarize(days.map(day => march(day))).map(period => "  on {period}\n").join("")
+}
+
+fn sections_of(preview_text: Str, title: Str) -> Text {
+  sections = preview_text.trim().split_text("\n\n").filter(section => section.starts_with(title))
+  sections.map(section => "{section}\n\n").join("")
+}
+
+// The report of the run that led from `before` to `after`. The sections that it shares with the
+// preview are taken from that.
+fn expected_report(before: Expected, after: Expected, preview_text: Str) -> Text {
+  var changes = Map<Text, List<Int>>(), withdrawn = List<Int>()
+  for line in ["A", "B", "C"] {
+    for day in after.first_open..=model.last_day {
+      (published, wanted) = (before.folders.get(day) else "", after.folders.get(day) else "")
+      if model.governors(before.files, day) is none {
+        if before.folders.has(day) { withdrawn.push_unique(day) }
+      } else if model.line_change(line, published, wanted) is some(change) {
+        changes.get_or_insert(change, []).push(day)
+      }
+    }
+  }
+
+  if not withdrawn.is_empty() { changes["Blocked, so withdrawn:\n"] = withdrawn }
+  sections_of(preview_text, "Closed")
+    + changes.map((change, days) => "{change}{date_rows(days)}\n").join("")
+    + sections_of(preview_text, "BLOCKED")
+    + "Days changed: {Set.of(changes.values().flat_map(days => days)).size}\n"
+}
+
 fn contents_of(folder: Str) -> Map<Text, Text> {
   if not names_in("net").has(folder) { return Map() }
   Map.of(
@@ -873,7 +905,7 @@ fn minutes_of(pause: Pause, now: Int) -> Int {
   }
 }
 
-fn run_round(edit expected: Expected, edits: [Edit], pause: Pause) {
+fn run_round(edit expected: Expected, edits: [Edit], is_approved: Bool, pause: Pause) {
   for change in edits {
     match change {
       :write(name, file) => {
@@ -887,11 +919,20 @@ fn run_round(edit expected: Expected, edits: [Edit], pause: Pause) {
   }
 
   previewed = run_command("preview net")
-  applied = run_command("apply net")
+  reported = run_command("changes net")
+  write_file("ok", reported.stdout)
+  applied = run_command(if is_approved { apply_approved } else { "apply net" })
+  before = copy expected
   exit_code = expected.apply()
   expect (previewed.exit_code, applied.exit_code) == (exit_code, exit_code)
-  expect applied.stdout.starts_with(previewed.stdout)
+  expect applied.stdout.starts_with(if is_approved { reported.stdout } else { previewed.stdout })
   expect_on_disk(expected)
+
+  expect reported.exit_code == exit_code
+  if exit_code != 2 {
+    expect reported.stdout == expected_report(before, expected, previewed.stdout)
+    expect run_command("changes net").stdout.ends_with("Days changed: 0\n")
+  }
 
   minutes = minutes_of(pause, expected.now)
   move_clock(1m * minutes)
@@ -899,14 +940,16 @@ fn run_round(edit expected: Expected, edits: [Edit], pause: Pause) {
 }
 
 type Edits = List<Edit> where it.size <= 4
-type History = List<(Edits, Pause)> where it.size <= 8
+type History = List<(Edits, Bool, Pause)> where it.size <= 8
 
-test "the disk matches a model after every run, as files and the clock change" (history: History)
+test "the disk and the report match a model, as files and the clock change" (history: History)
     with scenarios {
   set_time_limit(120s)
   scenarios.run(main, autostart: false, files: [("net/timetables/.keep", "")], () => {
     remove_file("net/timetables/.keep")
     var expected = Expected {}
-    for (edits, pause) in history { run_round(edit expected, edits, pause) }
+    for (edits, is_approved, pause) in history {
+      run_round(edit expected, edits, is_approved, pause)
+    }
   })
 }

@@ -131,3 +131,35 @@ pub fn retired(files: Files, first_remaining: Int, first_open: Int) -> List<Int>
 
   files.keys().filter(name => not kept.has(name)).sorted()
 }
+
+// A line's file in a day's listing, in which each file's name is followed by its rows.
+fn file_in(listing: Str, line: Str) -> List<Text> {
+  (_, some(rest)) = listing.cut_text("{line}.txt\n") else return []
+  var rows = List<Text>()
+  for row in rest.lines() {
+    if row.ends_with(".txt") { break }
+    rows.push(row)
+  }
+
+  rows
+}
+
+fn train_rows(sign: Str, file: [Text], other: [Text]) -> Text {
+  var left = file.filter(row => row.starts_with("train"))
+  for row in other {
+    if left.find(row) is some(at) { _ = left.remove(at) }
+  }
+
+  left.map(row => "  {sign} {row}\n").join("")
+}
+
+// The heading and the train rows that the report has for this line, given a day's two listings.
+pub fn line_change(line: Str, before: Str, after: Str) -> Text? {
+  (published, wanted) = (file_in(before, line), file_in(after, line))
+  if published == wanted { return none }
+  from = published.first()?.trim_prefix("# from ") else "(none)"
+  to = wanted.first()?.trim_prefix("# from ") else "(none)"
+  "{line}: {from} -> {to}\n"
+    + train_rows("-", published, wanted)
+    + train_rows("+", wanted, published)
+}
