@@ -709,6 +709,145 @@ test "an edit at any point of an approved apply isn't published" with scenarios 
   })
 }
 
+const opening_report = """
+  S1: (none) -> regular.txt
+    + train 101 05:16 05:48 Bern - Thun
+    + train 199 23:46 00:18 Bern - Thun
+    on 2127-03-01..2127-03-10
+
+  S3: (none) -> regular.txt
+    + train 301 05:30 06:08 Bern - Biel
+    on 2127-03-01..2127-03-10
+
+  Days changed: 10
+
+  """
+
+const works_report = """
+  EV1: (none) -> bus.txt
+    + train 951 24:08 24:35 Wichtrach - Thun
+    on 2127-03-01..2127-03-09 sat,sun
+
+  S1: regular.txt -> works.txt
+    - train 199 23:46 00:18 Bern - Thun
+    + train 199 23:46 00:03 Bern - Wichtrach
+    on 2127-03-01..2127-03-09 sat,sun
+
+  S1: regular.txt -> fair.txt
+    - train 101 05:16 05:48 Bern - Thun
+    - train 199 23:46 00:18 Bern - Thun
+    on 2127-03-04
+
+  S3: regular.txt -> fair.txt
+    on 2127-03-04
+
+  Days changed: 5
+
+  """
+
+const last_night_report = """
+  EV1: (none) -> bus.txt
+    + train 951 24:08 24:35 Wichtrach - Thun
+    on 2127-03-09
+
+  S1: regular.txt -> works.txt
+    - train 199 23:46 00:18 Bern - Thun
+    + train 199 23:46 00:04 Bern - Wichtrach
+    on 2127-03-09
+
+  Days changed: 1
+
+  """
+
+const clash_report = """
+  EV1: (none) -> bus.txt
+    + train 951 24:08 24:35 Wichtrach - Thun
+    on 2127-03-01..2127-03-02
+    on 2127-03-09
+
+  S1: regular.txt -> works.txt
+    - train 199 23:46 00:18 Bern - Thun
+    + train 199 23:46 00:04 Bern - Wichtrach
+    on 2127-03-01..2127-03-02
+    on 2127-03-09
+
+  S1: regular.txt -> fair.txt
+    - train 101 05:16 05:48 Bern - Thun
+    - train 199 23:46 00:18 Bern - Thun
+    on 2127-03-04
+
+  S1: regular.txt -> (none)
+    - train 101 05:16 05:48 Bern - Thun
+    - train 199 23:46 00:18 Bern - Thun
+    on 2127-03-10
+
+  S3: regular.txt -> regular.txt
+    + train 301 05:30 06:08 Bern - Biel
+    on 2127-03-01..2127-03-07 mon,wed-sun
+    on 2127-03-09
+
+  S3: regular.txt -> fair.txt
+    on 2127-03-04
+
+  S3: regular.txt -> (none)
+    - train 301 05:30 06:08 Bern - Biel
+    on 2127-03-10
+
+  Blocked, so withdrawn:
+    on 2127-03-08
+
+  BLOCKED, 1 day:
+    tie.txt and works.txt clash on S1 at priority 20
+    on 2127-03-08
+
+  Days changed: 10
+
+  """
+
+test "a season's edits are reported, approved and published" with scenarios {
+  s1 = "line S1\ntrain 101 05:16 05:48 Bern - Thun\ntrain 199 23:46 00:18 Bern - Thun\n"
+  to_biel = "train 301 05:30 06:08 Bern - Biel\n"
+  base = "priority 0\nruns 2127-03-01..2127-03-10\n{s1}line S3\n{to_biel}"
+  weekends = "priority 20\nruns 2127-03-01..2127-03-09 sat,sun\n"
+  shortened =
+    "{weekends}requires bus.txt\n" + s1.replace("00:18 Bern - Thun", "00:03 Bern - Wichtrach")
+  by_bus = "{weekends}line EV1\ntrain 951 24:08 24:35 Wichtrach - Thun\n"
+  fair = "priority 10\nruns 2127-03-04\nline S3\n{to_biel}line S1\n"
+  scenarios.run(main, autostart: false, files: [("net/timetables/regular.txt", base)], () => {
+    expect_report(opening_report)
+    write_file("ok", opening_report)
+    expect run_command(apply_approved) == CommandResult {
+      stdout: "{opening_report}\nLinked 10 days, and unlinked 0.\nShelved 0 files.\n",
+    }
+
+    write_file("net/timetables/works.txt", shortened)
+    write_file("net/timetables/bus.txt", by_bus)
+    write_file("net/timetables/fair.txt", fair)
+    expect_report(works_report)
+    write_file("ok", works_report)
+    write_file("net/timetables/works.txt", shortened.replace("00:03", "00:04"))
+    expect_refusal()
+    expect_report(last_night_report, " --at 2127-03-10T00:20")
+
+    write_file("net/timetables/regular.txt", base.replace("03-10", "03-09") + to_biel)
+    write_file("net/timetables/tie.txt", "priority 20\nruns 2127-03-08\nline S1\n")
+    write_file("net/timetables/spare.txt", "priority -1\nruns 2127-03-05\nline S3\n")
+    expect run_command("changes net") == CommandResult { exit_code: 1, stdout: clash_report }
+    write_file("ok", clash_report.replace("\n", "\r\n"))
+    expect run_command(apply_approved) == CommandResult {
+      exit_code: 1,
+      stdout: "{clash_report}\nTo shelve, with no remaining date to govern:\n  spare.txt\n\n"
+        + "Linked 8 days, and unlinked 2.\nShelved 1 file.\n",
+    }
+
+    expect run_command("changes net") == CommandResult {
+      exit_code: 1,
+      stdout: "BLOCKED, 1 day:\n  tie.txt and works.txt clash on S1 at priority 20\n"
+        + "  on 2127-03-08\n\nDays changed: 0\n",
+    }
+  })
+}
+
 // Leaves the next run with a day to relink, a day to unlink, a file to shelve and sets to remove.
 fn prepare_every_kind_of_change() {
   expect_apply()
