@@ -37,6 +37,20 @@ ln -s ../mine "$set_folder"
 [ ! -L "$set_folder" ]
 cmp moved/mine/S1.txt moved/days/2127-03-01/S1.txt
 
+# A link that was made by hand counts by where it leads, and a loop or a way out leads to no set.
+ln -s "$(cd "$set_folder" && pwd -P)" moved/days/2127-03-04
+ln -s 2127-03-05 moved/days/2127-03-05
+ln -s / moved/days/2127-03-06
+[ "$("$PROGRAM" changes moved)" = 'S1: regular -> (none)
+  - train 1 23:46 00:18
+  on 2127-03-04
+
+Days changed: 1' ]
+
+# The approved report may come through a pipe, whose writer needs the lock first.
+{ sleep 1; "$PROGRAM" changes moved; } | timeout 20 "$PROGRAM" apply moved --approved /dev/stdin > out
+[ ! -L moved/days/2127-03-04 ]
+
 rm 'moved/timetables/bus Zürich'
 code=0
 "$PROGRAM" apply moved > out || code=$?

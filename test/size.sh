@@ -1,6 +1,6 @@
 #!/bin/sh
 # Builds a year of a national network: 500 lines of 100 trains, with 1,000 construction files and
-# their 1,000 bus files, which make every day of the year different.
+# their 1,000 bus files, which make every day of the year different. Then it reports an edit to it.
 set -e
 
 mkdir -p net/timetables
@@ -23,11 +23,35 @@ BEGIN {
   }
 }'
 
-start=$(date +%s)
+milliseconds() { echo $(( $(date +%s%N) / 1000000 )); }
+
+"$PROGRAM" changes net > report
+[ "$(tail -n 1 report)" = 'Days changed: 365' ]
+
+start=$(milliseconds)
 "$PROGRAM" apply net > out
-echo "a year of 500 lines took $(( $(date +%s) - start )) s"
+building=$(( $(milliseconds) - start ))
+echo "a year of 500 lines took $building ms"
 grep -q ': 365 distinct sets' out
 [ "$(ls net/days/2127-01-01/ | wc -l)" -eq 503 ]
 
 "$PROGRAM" apply net > out
 grep -qx 'Linked 0 days, and unlinked 0.' out
+
+# Reporting one retimed train takes no longer than building the year did.
+sed 's/^train 7 23:46/train 7 23:47/' net/timetables/base7 > retimed
+mv retimed net/timetables/base7
+start=$(milliseconds)
+"$PROGRAM" changes net > report
+reporting=$(( $(milliseconds) - start ))
+echo "reporting one edit took $reporting ms"
+[ "$reporting" -le "$building" ]
+[ "$(grep -v '^  on ' report)" = 'L7: base7 -> base7
+  - train 7 23:46 00:18 Bern - Thun
+  + train 7 23:47 00:18 Bern - Thun
+
+Days changed: 363' ]
+
+"$PROGRAM" apply net --approved report > out
+grep -qx 'Linked 363 days, and unlinked 0.' out
+[ "$("$PROGRAM" changes net)" = 'Days changed: 0' ]
