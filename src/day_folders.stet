@@ -15,9 +15,7 @@ pub data DayFolders {
   days: Map<Day, Size> = Map(),         // a position in `sets`
 }
 
-fn DayFolders.version(self, line: Text, day: Day) -> Version? {
-  @sets[try @days.get(day)].get(line)
-}
+fn DayFolders.version(self, line: Text, set: Size?) -> Version? { @sets[try set].get(line) }
 
 fn DayFolders.contents(self, version: Version?) -> List<u8>? { @files[try version] }
 
@@ -38,19 +36,29 @@ pub fn of_sets(network: Network, sets: [DailySet]) -> DayFolders {
 // The days on which each difference is found.
 pub type Differences = Map<Difference, List<Day>>
 
+// Days by what they have before and after, which is a set or a version.
+type Pairs = Map<(Size?, Size?), List<Day>>
+
+fn by_versions(line: Text, before: DayFolders, after: DayFolders, by_sets: Pairs) -> Pairs {
+  var pairs: Pairs = Map()
+  for (from, to), days in by_sets {
+    pairs.get_or_insert((before.version(line, from), after.version(line, to)), []).extend(days)
+  }
+
+  pairs
+}
+
 // Each pair of versions is compared only once, however many days have it.
 fn add_line(
   edit found: Differences,
   line: Text,
   before: DayFolders,
   after: DayFolders,
-  days: [Day],
+  by_sets: Pairs,
 ) {
-  for (from, to), alike in days.group_by(
-    day => (before.version(line, day), after.version(line, day))
-  ) {
+  for (from, to), days in by_versions(line, before, after, by_sets) {
     if line_files.compare(line, before.contents(from), after.contents(to)) is some(difference) {
-      found.get_or_insert(difference, []).extend(alike)
+      found.get_or_insert(difference, []).extend(days)
     }
   }
 }
@@ -61,8 +69,9 @@ pub fn compare(before: DayFolders, after: DayFolders, skipped: Set<Day>) -> Diff
   for set in before.sets { lines.extend(set.keys()) }
   for set in after.sets { lines.extend(set.keys()) }
   compared = days.keys().filter(day => not skipped.has(day)).sorted()
+  by_sets = compared.group_by(day => (before.days.get(day), after.days.get(day)))
 
   var found: Differences = Map()
-  for line in lines.keys().sorted() { add_line(edit found, line, before, after, compared) }
+  for line in lines.keys().sorted() { add_line(edit found, line, before, after, by_sets) }
   found
 }

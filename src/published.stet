@@ -52,12 +52,13 @@ fn read_set(top: io.Folder, path: Str, edit seen: Seen) -> Map<Text, Version> {
 // Has each day from `first_day` on that has a link, even one that leads to no set. `top` is `dir`,
 // opened and locked.
 pub fn read(dir: Path, top: io.Folder, first_day: Day) -> DayFolders {
-  days = day_links.read_targets(top, first_day).keys().filter(day => day >= first_day)
+  targets = day_links.read_targets(top, first_day)
+  days = targets.keys().filter(day => day >= first_day)
   sets = set_paths(top)
   var folders = DayFolders {}, seen = Seen {}
-  for leads_to, linked in days.group_by(day => destination(dir, day)) {
+  for _, linked in days.group_by(day => targets[day]) {
     for day in linked { folders.days[day] = folders.sets.size }
-    if leads_to is some(path) and sets.has(path) {
+    if destination(dir, linked[0]) is some(path) and sets.has(path) {
       folders.sets.push(read_set(top, path, edit seen))
     } else {
       folders.sets.push(Map())
