@@ -106,9 +106,36 @@ fn run_changes(dir: Path, at: zone.LocalTime?) -> Plan {
 
 // `approved` is the saved report, if there is one.
 fn run_apply(dir: Path, approved: List<u8>?) -> Plan {
-  // Nothing is changed until the sets have been shown, and no print can end the run unannounced.
+  // Nothing is changed until the sets or the report have been shown, and no print can end the run
+  // unannounced.
   claim before closed_days.close_before(_, _) { io.write_stdout returned _ }
   claim never uses Console except [io.write_stdout]
+
+  // A refusal changes nothing, since the record is saved first, and only if the report matches.
+  claim before set_folders.provide(_, _, _) { closed_days.close_before returned _ }
+  claim before closed_days.close_before(_, first_day) {
+    if approved is some(saved) {
+      any report.text(_, reported, _, _) returned text {
+        saved.replace("\r\n", "\n") == text.bytes and reported.first_day == first_day
+      }
+    }
+  }
+
+  // That report compares the folders, as read under the lock, with the very sets that are built.
+  claim report.text.calls.size <= 1
+  claim before published.read(_, _, _) { io.Folder.lock returned _ }
+  claim before set_folders.provide(_, provided, built) {
+    if approved is not none {
+      any report.text(source, reported, sets, folders) returned _ {
+        identical(source, provided)
+          and sets == built
+          and reported.decides_every_day(source)
+          and any published.read(_, _, first_day) returned found {
+            first_day == reported.first_day and identical(found, folders)
+          }
+      }
+    }
+  }
 
   // No day is linked until its set is on the disk.
   claim before day_links.apply(_, _) { set_folders.provide returned _ }
