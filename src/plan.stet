@@ -297,6 +297,10 @@ pub fn Plan.has_blocked_days(self) -> Bool {
 }
 
 pub fn Plan.blocked_days(self) -> Set<Day> {
+  claim every day: Day {
+    result.has(day) == any decided, days in @groups { decided is :blocked(_, _) and days.has(day) }
+  }
+
   var blocked = Set<Day>()
   for decided, days in @groups {
     if decided is :blocked(_, _) { blocked.extend(days) }
