@@ -56,9 +56,18 @@ pub fn read(dir: Path, top: io.Folder, first_day: Day) -> DayFolders {
   days = targets.keys().filter(day => day >= first_day)
   sets = set_paths(top)
   var folders = DayFolders {}, seen = Seen {}
-  for _, linked in days.group_by(day => targets[day]) {
+  for target, linked in days.group_by(day => targets[day]) {
     for day in linked { folders.days[day] = folders.sets.size }
-    if destination(dir, linked[0]) is some(path) and sets.has(path) {
+
+    // The links that `apply` made are read through `top` alone, which is what the lock is on.
+    usual = target.strip_prefix("../").map(path => "{path}")
+    leads_to = if usual is some(path) and sets.has(path) {
+      usual
+    } else {
+      destination(dir, linked[0])
+    }
+
+    if leads_to is some(path) and sets.has(path) {
       folders.sets.push(read_set(top, path, edit seen))
     } else {
       folders.sets.push(Map())

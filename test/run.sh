@@ -17,6 +17,11 @@ grep -q '2 distinct sets' ../out
 [ "$(readlink days/2127-03-01)" = "$(readlink days/2127-03-03)" ]
 [ "$(ls shelf)" = old ]
 
+# The report finds the sets however the folder is named.
+for name in . ../net/ "$PWD"; do
+  [ "$("$PROGRAM" changes "$name")" = 'Days changed: 0' ]
+done
+
 # The links still work after the whole folder has moved.
 cd ..
 mv net moved
