@@ -14,7 +14,7 @@
 7. A dated link leads to a whole folder, even after a crash, and the links of past days are left alone.
 8. Once `apply` has found a day over, that day is closed: no later run changes its link, whatever the files or the clock say.
 9. The report is whole and true. For any open day that isn't blocked, taking its `-` rows from the published trains and adding its `+` rows gives just the trains that `apply` would publish.
-10. With `--approved`, no day's lines or trains change except as the approved report says, even if someone edits a timetable or runs `apply` meanwhile. A refusal changes nothing.
+10. With `--approved`, no day's lines or trains change except as the approved report says, even if someone edits a timetable or runs `apply` meanwhile. A refusal changes nothing. The second open question has the one exception.
 11. Straight after an `apply` that ends without an error, no day is reported as changed.
 
 ## Other rules

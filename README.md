@@ -21,6 +21,22 @@ The exit code is 0 if all is well, 1 if some days are blocked (`apply` still bui
 
 A line's file in a set is a read-only copy of that line's trains from the governing file, which its first row names. Make your edits in timetables/, and run `apply` again.
 
+## Approving a change
+
+    tmp/main changes tmp/bern > report.txt            # what apply would change; it takes --at too
+    tmp/main apply tmp/bern --approved report.txt     # applies only if that's still the report
+
+`changes` only reads. It compares what's really in each open day's folder with what `apply` would publish, and has a section for each line that would differ:
+
+    S1: regular.txt -> works.txt
+      - train 15199 23:46 00:18 Bern - Thun
+      + train 15199 23:46 00:03 Bern - Münsingen
+      on 2027-03-06..2027-03-21 sat,sun
+
+The heading has the published source and the new one. `(none)` means that the folder lacks the line, and `?` that its file names no source. The report also lists closed days, blocked days and those of them that would lose their link, and ends with the number of days changed.
+
+If the saved report isn't exactly what `changes` would print now, even just because a day has ended, `apply --approved` changes nothing and exits with 2. CR LF counts as LF.
+
 ## A timetable file
 
     # Track renewal beyond Münsingen
@@ -57,16 +73,20 @@ A day is *open* if it isn't over and no earlier run has closed it. Proved, for a
 - **Links.** If `apply` ends without an error, each open day that has a running line and isn't blocked is linked to its own set, and every other open day has no link. It makes or removes no other dated link.
 - **Past days.** No link is changed for a day that's over, or that's before the date in first-open-day. That date never goes back, and is saved before any link or timetable is touched.
 - **The shelf.** No file that's moved governs, or ties for, any line on a day that isn't over. The files that are moved are the ones that the plan retired, and all of them if `apply` ends without an error. Unless a day is blocked, or was closed before it was over, those are all the files that govern no open day. Shelving doesn't delete or replace a file.
-- **Order.** `apply` has built each set, or found it intact, before it changes a link. It finishes the links before it shelves, or removes unused sets. Building and removing sets changes nothing outside sets/. `preview` only reads.
+- **Order.** `apply` has built each set, or found it intact, before it changes a link. It finishes the links before it shelves, or removes unused sets. Building and removing sets changes nothing outside sets/. `preview` and `changes` only read.
+- **Differences.** Given the folders as read and as planned, a line is found changed on exactly the days when its file differs, apart from the blocked ones. Taking away the trains that go and adding those that come gives just the new trains, repeats included, and no train both goes and comes.
+- **Approval.** With `--approved`, nothing is changed unless the saved text is the report. That report is made from the very timetables and sets that are then built, and from folders that were read after the lock was taken.
 
 The proofs start from what was read, and stop at the calls that make a link, remove one or move a file. They suppose that nobody else changes the folder meanwhile. Only tested:
 - The rest of reading: where a row ends, a file's dates, priority and lines, that it has no companions but those it names, the Swiss time, the links that are already there, and that first-open-day reads back as it was saved.
 - What's inside a set's folder, that a set is named by its contents and so is shared with past days, and which sets are still linked and so are kept.
 - Which files a blocked or closed day keeps beyond those that have it in their calendars, and that shelving changes no open day's files.
+- The rest of the report: reading the published folders, working out the planned ones, finding a file's source and trains, and the wording and order of the rows. The whole report is compared with a model in the history below, where no day may be reported as changed straight after an `apply`.
+- That an approved `apply` publishes nothing else if a timetable is edited at any point of its run, or if another `apply` runs at the same time.
 - The preview's text, the exit code, and what happens if the output fails or isn't read.
 - What's on the disk afterward. It's compared with a model after each run of a generated history, in which files are edited and the clock moves on or back. Those files have weekdays, exceptions, two companions and night trains.
 - Kills, power cuts, disk errors and two runs at once: each day has its whole old folder or its whole new one, though an interrupted run may leave some days old and some new. NOTES.md has an exception for disks such as NFS.
 
 Checked on every run: that first-open-day isn't later than today, and that the timetables haven't changed just before any are shelved.
 
-A year of 500 lines and 2,500 files, in which every day is different, takes about 5 seconds to build. NOTES.md has the choices that were made where SPEC.md is silent.
+A year of 500 lines and 2,500 files, in which every day is different, takes about 5 seconds to build, and under 2 to report an edit. NOTES.md has the choices that were made where SPEC.md is silent.
