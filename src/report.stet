@@ -59,6 +59,19 @@ fn sections(
 
 // `published` has each open day that has a link. The text is safe to print as it is.
 pub fn text(network: Network, plan: Plan, sets: [DailySet], published: DayFolders) -> Text {
+  // What's worded is every difference from the published folders, but for those on blocked days.
+  claim before sections(_, _, differences, _) {
+    any day_folders.of_sets(_, shown) returned planned {
+      shown == sets and day_folders.are_true(differences, published, planned) and every line: Text {
+        every day: Day {
+          day_folders.lists(differences, line, day)
+            == (not plan.blocked_days().has(day)
+              and published.file(line, day) != planned.file(line, day))
+        }
+      }
+    }
+  }
+
   blocked = plan.blocked_days()
   differences = day_folders.compare(published, day_folders.of_sets(network, sets), blocked)
   withdrawn = published.days.keys().filter(day => blocked.has(day)).sorted()
