@@ -1,8 +1,8 @@
 # Notes
 
 ## Open questions about the spec
-- **How does the report show a control character in a train's row?** A tab is printed as it is. Any other, and a byte that isn't UTF-8, is written as a code such as `\u{1b}`. Printed raw, it could hide rows from the approver, and the preview's `�` would let one approval fit two different trains. So that no two rows look alike, a written `\u{` is shown as `\u{5c}u{`.
-- **May `apply --approved` repair a set that past days share?** It does, as `apply` always has. If such a set was edited by hand, the past days lose the edit too, though the report only names open days. The alternative is to leave the edited set to the past days, and build the open days' under a new name.
+- **May `apply --approved --until` repair a set that later days share?** It doesn't, since the report leaves those days out, and rule 10 excepts only past days. They keep the set as it was edited or deleted by hand, and the days up to DATE get a whole one under another name. A plain `apply --until` repairs it in place, for the later days too.
+- **What if a later day's link was made by hand to lead through an earlier day's,** as `2027-03-09 -> 2027-03-01` does? If the earlier link would change, `apply --approved --until` changes nothing and exits with 2, again for rule 10. A plain `apply --until` goes ahead.
 
 ## Rules that must always hold
 1. Each line that runs on a day has exactly one file in that day's folder: the one with the highest priority.
@@ -13,9 +13,11 @@
 6. Days with the same governing files share one folder.
 7. A dated link leads to a whole folder, even after a crash, and the links of past days are left alone.
 8. Once `apply` has found a day over, that day is closed: no later run changes its link, whatever the files or the clock say.
-9. The report is whole and true. For any open day that isn't blocked, taking its `-` rows from the published trains and adding its `+` rows gives just the trains that `apply` would publish.
-10. With `--approved`, no day's lines or trains change except as the approved report says, even if someone edits a timetable or runs `apply` meanwhile. A refusal changes nothing. The second open question has the one exception.
-11. Straight after an `apply` that ends without an error, no day is reported as changed.
+9. The report is whole and true. For any open day that isn't blocked or after `--until`, taking its `-` rows from the published trains and adding its `+` rows gives just the trains that `apply` would publish.
+10. With `--approved`, no day's lines or trains change except as the approved report says, even if someone edits a timetable or runs `apply` meanwhile. A refusal changes nothing. The one exception is that it may repair a set that past days share, so that they lose an edit that was made by hand.
+11. Straight after an `apply` that ends without an error, `changes` with the same `--until` reports no day as changed.
+12. With `--until DATE`, each open day up to DATE gets just the lines and trains that it would get without it.
+13. No link after DATE is made, changed or removed. Such a day may be out of date, so rules 1, 2 and 6 hold for it as of the run that last published it.
 
 ## Other rules
 - Timetables are in the format that README.md defines. A departure written as 00:30 is early on its own date, and one for the night after is written 24:30, as in GTFS.
@@ -26,7 +28,9 @@
 - If yesterday's last train is deleted after 05:00, the day is over at once, and its folder keeps the train. A closure with a higher priority does take it out.
 - A train that's added to a closed day isn't published. The preview and the report say that the day is closed, and the exit code is still 0. No file for that day is shelved until the train has arrived.
 - A base timetable is retired if changes outrank it on all of its remaining dates. If a change is then withdrawn, the base has to be moved back from the shelf.
-- Days are linked to the end of the last calendar, however far ahead that is.
+- Without `--until`, days are linked to the end of the last calendar, however far ahead that is.
+- `--until` doesn't affect which files are read or shelved. So a mistake in a draft for later days stops the run, and a file that such a draft outranks on all of its remaining dates is shelved, even while later days still show its trains.
+- With `--until`, the preview and the report still list the days that were closed before they were over.
 - A clock that jumps ahead is trusted, so `apply` shelves the files that seem to have expired. Move them back before correcting first-open-day, or the next run unlinks their days.
 - Past days' folders aren't a protected archive. Sets share their read-only files by hard links, so forcing an edit into one can change past days too, and only remaining days are rebuilt.
 - A line runs on a day if any file for it has that day in its calendar. A day on which no line runs has no link, and the preview lists it.
@@ -39,9 +43,10 @@
 - Just before shelving, `apply` reads the timetables again. If they've changed, it shelves nothing and exits with 2.
 - A remaining day's set that was changed by hand, or replaced by a file or a link, is rebuilt. The new folder takes its place in one step. On a disk that can't swap two folders, such as NFS, its days have no folder for a moment, or until the next run if that's interrupted.
 - A set is deleted once no link in days/ leads to it. Past links are never deleted, so remove them by hand to free their sets.
-- A real file or folder in the place of a remaining day's link stops `apply` before it changes anything, and stops `changes` too.
+- A real file or folder in the place of a remaining day's link stops `apply` before it changes anything, and stops `changes` too. One after `--until` is ignored.
 - If the output can't be written, as when its reader has gone, the run says so and exits with 2. `apply` has then changed nothing if it couldn't write the preview or the report, and has finished if only its last rows were lost.
 - A second run on the same folder waits for a running `apply`, even one that's waiting for its output to be read. An unread `preview` or `changes` holds up nobody.
+- In a train's row, the report prints a tab as it is. Any other control character, and a byte that isn't UTF-8, is shown as a code such as `\u{1b}`. So that no two rows look alike, a written `\u{` is shown as `\u{5c}u{`.
 - In the report, a line's file differs if any byte does. So trains that were only reordered, or a comment that was added by hand, give a section with no train rows.
 - A published line's file is a plain file with the name that `apply` would give it, such as `S1.txt`. So `s1.txt`, `notes.txt`, a folder and a link are ignored. Its trains are the rows whose first word is `train`.
 - A link that was made by hand counts by where it leads. A set is a real folder in sets/ with a set's name, so a link to any other folder, or one that leaves DIR on its way, gives its day an empty one in the report.
