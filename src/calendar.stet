@@ -12,6 +12,9 @@ pub data Period { first: Day, last: Day, weekdays: List<Weekday> }
 // An exception wins over a period that runs, in whichever order they were written.
 pub data Calendar { runs: List<Period> = [], exceptions: List<Period> = [] }
 
+// The days that a run deals with. Without `until`, they have no end.
+pub data Span { first: Day, until: Day? = none }
+
 pub table BadPeriod | message: Str {
   date              | "expected a date such as 2027-03-01, or a range such as 2027-03-01..2027-03-31"
   backward          | "the range ends before it starts"
@@ -43,6 +46,15 @@ pub fn Calendar.has(self, day: Day) -> Bool {
       and every period in @exceptions { not falls_in(day, period) })
 
   @runs.any(period => period.has(day)) and not @exceptions.any(period => period.has(day))
+}
+
+pub fn Span.ends_before(self, day: Day) -> Bool { @until is some(last) and last < day }
+
+pub fn Span.has(self, day: Day) -> Bool {
+  // Both ends are included. Other modules' claims call this function too.
+  claim result == (@first <= day <= (@until else day))
+
+  day >= @first and not @ends_before(day)
 }
 
 pub fn parse_day(text: Str) -> Day? { (try time.Date.parse(text)).day_number() }

@@ -2,7 +2,7 @@
 import codec
 import printf
 import sha256
-import ./calendar { Day }
+import ./calendar { Day, Span }
 import ./network { Network }
 import ./outcome { Assignment }
 import ./plan { Groups, Plan }
@@ -21,18 +21,18 @@ pub fn extract(network: Network, assignment: Assignment) -> Text {
   "# from {printf.replace_control_chars(file.name)}\nline {assignment.line}\n{service.trains}"
 }
 
-// Each open day that gets a folder is in a set, which has the files that govern it. No other day
-// is.
-pub spec fn are_right(network: Network, sets: [DailySet], first_day: Day) -> Bool {
+// Each day of the span that gets a folder is in a set, which has the files that govern it. No other
+// day is.
+pub spec fn are_right(network: Network, sets: [DailySet], span: Span) -> Bool {
   every set in sets {
     every day in set.days {
-      day >= first_day
+      span.has(day)
         and outcome.gets_folder(network, day)
         and outcome.is_right(network, :governed(set.assignments), day)
     }
   }
     and every day: Day {
-      if day >= first_day and outcome.gets_folder(network, day) {
+      if span.has(day) and outcome.gets_folder(network, day) {
         any set in sets { set.days.has(day) }
       }
     }
@@ -70,7 +70,7 @@ spec fn match_groups(sets: [DailySet], groups: Groups) -> Bool {
 
 proof fn matching_sets_are_right(network: Network, plan: Plan, sets: [DailySet]) {
   require plan.decides_every_day(network), match_groups(sets, plan.groups)
-  claim are_right(network, sets, plan.first_day)
+  claim are_right(network, sets, plan.span)
 
   prove every decided, days in plan.groups {
     every day in days {
@@ -91,7 +91,7 @@ proof fn matching_sets_are_shared(network: Network, plan: Plan, sets: [DailySet]
 pub fn of_plan(network: Network, plan: Plan) -> List<DailySet> {
   proved require plan.decides_every_day(network)
   claim match_groups(result, plan.groups)
-  claim are_right(network, result, plan.first_day) and are_shared(network, result)
+  claim are_right(network, result, plan.span) and are_shared(network, result)
 
   var sets = List<DailySet>(), taken = Set<Text>(), digests = Map<Assignment, [u8; 32]>()
   for decided, days in plan.groups {

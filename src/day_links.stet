@@ -1,7 +1,7 @@
 // The dated links in days/, such as 2027-03-06, each of which leads to a set.
 import file_details
 import io
-import ./calendar { Day }
+import ./calendar { Day, Span }
 import ./daily_sets { DailySet }
 import ./set_folders
 
@@ -17,9 +17,9 @@ fn target_of(top: io.Folder, path: Str) -> Text {
   file_details.link_target_in(top, path).utf8_lossy()
 }
 
-// Returns each link's target. A file or a folder in the place of a remaining day's link is
+// Returns each link's target. A file or a folder in the place of a link in the span is
 // somebody's own work, so it's refused and never replaced.
-pub fn read_targets(top: io.Folder, first_day: Day) -> Map<Day, Text> {
+pub fn read_targets(top: io.Folder, span: Span) -> Map<Day, Text> {
   var targets = Map<Day, Text>()
   entries = top.list(folder) catch io.Error { reason: :missing, .. } { return targets }
   for entry in entries {
@@ -27,7 +27,7 @@ pub fn read_targets(top: io.Folder, first_day: Day) -> Map<Day, Text> {
     path = "{folder}/{entry.name}"
     if entry.stat.kind is :link {
       targets[day] = target_of(top, path)
-    } else if day >= first_day {
+    } else if span.has(day) {
       fail NotALink { path: top.name_of(path) }
     }
   }
@@ -65,37 +65,36 @@ fn wanted_targets(sets: [DailySet]) -> Map<Day, Text> {
   targets
 }
 
-// After these changes, in any order, each open day's link is right and each closed day's is as it
-// was.
+// After these changes, in any order, each link in the span is right and every other is as it was.
 pub spec fn make_right(
   pending: [Change],
   current: Map<Day, Text>,
   sets: [DailySet],
-  first_day: Day,
+  span: Span,
 ) -> Bool {
   every change in pending {
-    change.day >= first_day and is_wanted(sets, change.day, change.target)
+    span.has(change.day) and is_wanted(sets, change.day, change.target)
   }
     and every day: Day {
-      day < first_day
+      not span.has(day)
         or is_wanted(sets, day, current.get(day))
         or any change in pending { change.day == day }
     }
 }
 
-pub fn changes(current: Map<Day, Text>, sets: [DailySet], first_day: Day) -> List<Change> {
+pub fn changes(current: Map<Day, Text>, sets: [DailySet], span: Span) -> List<Change> {
   proved require every set in sets {
-    every day in set.days { day >= first_day }
+    every day in set.days { span.has(day) }
   }
 
-  // The links of past days are left alone.
-  claim every change in result { change.day >= first_day }
-  claim make_right(result, current, sets, first_day)
+  // The links of past days, and of later ones, are left alone.
+  claim every change in result { span.has(change.day) }
+  claim make_right(result, current, sets, span)
 
   wanted = wanted_targets(sets)
   var found = List<Change>()
   for day, _ in current {
-    if day >= first_day and not wanted.has(day) { found.push(Change { day, target: none }) }
+    if span.has(day) and not wanted.has(day) { found.push(Change { day, target: none }) }
   }
 
   for day, target in wanted {

@@ -4,7 +4,7 @@ import printf
 import system
 import tzdata
 import zone
-import ./calendar { Day }
+import ./calendar { Day, Span }
 import ./closed_days
 import ./daily_sets
 import ./day_links
@@ -93,7 +93,7 @@ fn read_report(dir: Path, at: zone.LocalTime?) -> (Text, Plan) {
   network = Network(sources.load(top))
   planned = plan_for(top, network, at)
   sets = daily_sets.of_plan(network, planned)
-  (report.text(network, planned, sets, published.read(dir, top, planned.first_day)), planned)
+  (report.text(network, planned, sets, published.read(dir, top, planned.span)), planned)
 }
 
 fn run_changes(dir: Path, at: zone.LocalTime?) -> Plan {
@@ -116,7 +116,7 @@ fn run_apply(dir: Path, approved: List<u8>?) -> Plan {
   claim before closed_days.close_before(_, first_day) {
     if approved is some(saved) {
       any report.text(_, reported, _, _) returned text {
-        saved.replace("\r\n", "\n") == text.bytes and reported.first_day == first_day
+        saved.replace("\r\n", "\n") == text.bytes and reported.span.first == first_day
       }
     }
   }
@@ -130,8 +130,8 @@ fn run_apply(dir: Path, approved: List<u8>?) -> Plan {
         identical(source, provided)
           and sets == built
           and reported.decides_every_day(source)
-          and any published.read(_, _, first_day) returned found {
-            first_day == reported.first_day and identical(found, folders)
+          and any published.read(_, _, span) returned found {
+            span == reported.span and identical(found, folders)
           }
       }
     }
@@ -150,11 +150,11 @@ fn run_apply(dir: Path, approved: List<u8>?) -> Plan {
   claim before day_links.apply(_, pending) {
     any set_folders.provide(_, provided, built) returned _ {
       any closed_days.close_before(_, first_day) returned _ {
-        daily_sets.are_right(provided, built, first_day)
+        daily_sets.are_right(provided, built, Span { first: first_day })
           and daily_sets.are_shared(provided, built)
           and any sources.load(_) returned files { identical(provided.files, files) }
           and any day_links.read_targets(_, _) returned current {
-            day_links.make_right(pending, current, built, first_day)
+            day_links.make_right(pending, current, built, Span { first: first_day })
           }
       }
     }
@@ -212,11 +212,10 @@ fn run_apply(dir: Path, approved: List<u8>?) -> Plan {
   network = Network(sources.load(top))
   planned = plan_for_now(top, network)
   sets = daily_sets.of_plan(network, planned)
-  changes =
-    day_links.changes(day_links.read_targets(top, planned.first_day), sets, planned.first_day)
+  changes = day_links.changes(day_links.read_targets(top, planned.span), sets, planned.span)
   if approved is some(saved) {
     // What's checked and what's published come from one reading of the timetables, under one lock.
-    text = report.text(network, planned, sets, published.read(dir, top, planned.first_day))
+    text = report.text(network, planned, sets, published.read(dir, top, planned.span))
     if not report.is_saved_as(text, saved) { fail NotApproved {} }
     io.write_stdout(text)
     for section in preview.shelf_sections(network, planned) { say([""] + section) }
@@ -224,7 +223,7 @@ fn run_apply(dir: Path, approved: List<u8>?) -> Plan {
     say(preview.rows(network, planned, sets))
   }
 
-  closed_days.close_before(top, planned.first_day)
+  closed_days.close_before(top, planned.span.first)
   set_folders.provide(top, network, sets)
   day_links.apply(top, changes)
   sources.shelve(top, network, planned)

@@ -1,6 +1,6 @@
 // Decides all the remaining days, groups those that are the same, and finds the files to retire.
 import zone
-import ./calendar { Day }
+import ./calendar { Day, Span }
 import ./network { FileId, Network }
 import ./outcome { Outcome }
 import ./timetable { Timetable, minutes_per_day }
@@ -64,19 +64,19 @@ fn remaining_days(files: [Timetable], first: Day) -> List<Day> {
 
 pub type Groups = Map<Outcome, List<Day>>
 
-spec fn has_every_day(network: Network, groups: Groups, first: Day) -> Bool {
+spec fn has_every_day(network: Network, groups: Groups, span: Span) -> Bool {
   every day: Day {
     every file in network.files {
-      if day >= first and file.calendar.has(day) {
+      if span.has(day) and file.calendar.has(day) {
         any _, days in groups { days.has(day) }
       }
     }
   }
 }
 
-spec fn is_right(network: Network, groups: Groups, first: Day) -> Bool {
+spec fn is_right(network: Network, groups: Groups, span: Span) -> Bool {
   every decided, days in groups {
-    every day in days { day >= first and outcome.is_right(network, decided, day) }
+    every day in days { span.has(day) and outcome.is_right(network, decided, day) }
   }
 }
 
@@ -95,8 +95,8 @@ spec fn shares_identical_days(network: Network, groups: Groups) -> Bool {
   }
 }
 
-proof fn right_groups_share(network: Network, groups: Groups, first: Day) {
-  require is_right(network, groups, first)
+proof fn right_groups_share(network: Network, groups: Groups, span: Span) {
+  require is_right(network, groups, span)
   claim shares_identical_days(network, groups)
 
   prove every a, a_days in groups {
@@ -115,8 +115,8 @@ proof fn right_groups_share(network: Network, groups: Groups, first: Day) {
 }
 
 fn group_days(network: Network, first: Day) -> Groups {
-  claim has_every_day(network, result, first)
-  claim is_right(network, result, first)
+  claim has_every_day(network, result, Span { first })
+  claim is_right(network, result, Span { first })
   claim every _, days in result { days.size > 0 }
 
   remaining = remaining_days(network.files, first)
@@ -130,6 +130,16 @@ fn group_days(network: Network, first: Day) -> Groups {
   }
 
   groups
+}
+
+fn limit_to(span: Span, groups: Groups) -> Groups {
+  var limited: Groups = Map()
+  for decided, days in groups {
+    inside = days.filter(day => span.has(day))
+    if not inside.is_empty() { limited[decided] = inside }
+  }
+
+  limited
 }
 
 // Whoever mends a blocked day may need any file that has it in its calendar, or their companions.
@@ -204,7 +214,7 @@ proof fn unused_never_leads(
   line: Text,
   day: Day,
 ) {
-  require has_every_day(network, groups, first), is_right(network, groups, first)
+  require has_every_day(network, groups, Span { first }), is_right(network, groups, Span { first })
   require every decided, days in groups { is_unused(network, id, decided, days) }
   claim day < first or not network.leads(id, line, day)
 }
@@ -216,23 +226,23 @@ spec fn governs_from(network: Network, id: Int, first: Day) -> Bool {
 }
 
 proof fn needed_governs(network: Network, groups: Groups, first: Day, id: Int) {
-  require is_right(network, groups, first), every _, days in groups { days.size > 0 }
+  require is_right(network, groups, Span { first }), every _, days in groups { days.size > 0 }
   claim every decided, _ in groups {
     if decided is :governed(_) and may_need(decided, id) { governs_from(network, id, first) }
   }
 }
 
 pub data Plan {
-  first_day: Day,     // the first day whose link may change
+  span: Span,         // the days whose links may change
   closed: List<Day>,  // days before it that an earlier run closed, though they aren't over
-  groups: Groups,
+  groups: Groups,     // only the days in the span
   retired: List<FileId>,
 }
 
-// Every open day in a calendar is in a group, whose outcome is the right one for it.
+// Every day of the span that's in a calendar is in a group, whose outcome is the right one for it.
 pub spec fn Plan.decides_every_day(self, network: Network) -> Bool {
-  has_every_day(network, @groups, @first_day)
-    and is_right(network, @groups, @first_day)
+  has_every_day(network, @groups, @span)
+    and is_right(network, @groups, @span)
     and shares_identical_days(network, @groups)
 }
 
@@ -241,7 +251,7 @@ pub spec fn Plan.retires_safely(self, network: Network) -> Bool {
   every id in @retired {
     id < network.files.size and every day: Day {
       every line: Text {
-        if day >= @first_day or @closed.has(day) { not network.leads(id, line, day) }
+        if day >= @span.first or @closed.has(day) { not network.leads(id, line, day) }
       }
     }
   }
@@ -250,16 +260,22 @@ pub spec fn Plan.retires_safely(self, network: Network) -> Bool {
 // Unless a day is blocked or closed early, every file that governs no remaining day is retired.
 pub spec fn Plan.retires_fully(self, network: Network) -> Bool {
   if @closed.size == 0 and every decided, _ in @groups { decided is :governed(_) } {
-    every id in 0..network.files.size { @retired.has(id) or governs_from(network, id, @first_day) }
+    every id in 0..network.files.size { @retired.has(id) or governs_from(network, id, @span.first) }
   }
 }
 
 // `first_open` is the day before which earlier runs have closed all the others.
-pub fn Plan.new(network: Network, first_remaining: Day, first_open: Day? = none) -> Plan {
+pub fn Plan.new(
+  network: Network,
+  first_remaining: Day,
+  first_open: Day? = none,
+  until: Day? = none,
+) -> Plan {
   claim result.decides_every_day(network)
-  claim result.first_day == max(first_remaining, first_open else first_remaining)
+  claim result.span.first == max(first_remaining, first_open else first_remaining)
+  claim result.span.until == until
   claim every day: Day {
-    result.closed.has(day) == (first_remaining <= day < result.first_day)
+    result.closed.has(day) == (first_remaining <= day < result.span.first)
   }
 
   claim result.retires_safely(network)
@@ -269,8 +285,8 @@ pub fn Plan.new(network: Network, first_remaining: Day, first_open: Day? = none)
   var closed = List<Day>()
   for day in first_remaining..first_day { closed.push(day) }
 
+  // The days after `until` are decided too, since their files mustn't be retired.
   groups = group_days(network, first_day)
-  proof right_groups_share(network, groups, first_day)
   still_running = Set.of(involved_files(network, closed))
   retired = unneeded_files(network, groups).filter(id => not still_running.has(id))
   prove every id in retired {
@@ -289,7 +305,10 @@ pub fn Plan.new(network: Network, first_remaining: Day, first_open: Day? = none)
     needed_governs(network, groups, first_day, id)
   }
 
-  Plan { first_day, closed, groups, retired }
+  span = Span { first: first_day, until }
+  limited = limit_to(span, groups)
+  proof right_groups_share(network, limited, span)
+  Plan { span, closed, groups: limited, retired }
 }
 
 pub fn Plan.has_blocked_days(self) -> Bool {

@@ -113,6 +113,21 @@ test "the plan matches a model, both before and after its files are retired" (wo
   expect second_plan.retired.is_empty()
 }
 
+test "a plan up to a date has just those days, and retires the same files" (
+  world: World,
+  until: SmallDay,
+) {
+  files = files_of(world)
+  network = network_of(files, [])
+  plan = Plan(network, march(1), until: march(until))
+  for day in 1..=until {
+    expect planned(network, plan, day) == model.governors(files, day)
+  }
+
+  expect plan.groups.all((_, days) => days.max() is some(last) and last <= march(until))
+  expect plan.retired.map(id => Int(id)) == model.retired(files, 1, 1)
+}
+
 test "the end of a day matches a model, at each train's arrival" (world: World, today: SmallDay) {
   files = files_of(world)
   network = network_of(files, [])

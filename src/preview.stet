@@ -92,7 +92,7 @@ pub fn shelf_sections(network: Network, plan: Plan) -> List<List<Text>> {
 pub fn rows(network: Network, plan: Plan, sets: [DailySet]) -> List<Text> {
   set_count = sets.size.with_noun("distinct set", "distinct sets")
   var sections: List<List<Text>> = [
-    ["From operating day {calendar.date(plan.first_day)}: {set_count}"],
+    ["From operating day {calendar.date(plan.span.first)}: {set_count}"],
   ]
   sections.append(closed_sections(plan))
   sections.append(set_sections(network, sets))

@@ -1,7 +1,7 @@
 // Reads what's really in the days' folders, whatever has been done to them by hand.
 import file_details
 import io
-import ./calendar { Day }
+import ./calendar { Day, Span }
 import ./daily_sets
 import ./day_folders { DayFolders, Version }
 import ./day_links
@@ -49,11 +49,11 @@ fn read_set(top: io.Folder, path: Str, edit seen: Seen) -> Map<Text, Version> {
   versions
 }
 
-// Has each day from `first_day` on that has a link, even one that leads to no set. `top` is `dir`,
+// Has each day of the span that has a link, even one that leads to no set. `top` is `dir`,
 // opened and locked.
-pub fn read(dir: Path, top: io.Folder, first_day: Day) -> DayFolders {
-  targets = day_links.read_targets(top, first_day)
-  days = targets.keys().filter(day => day >= first_day)
+pub fn read(dir: Path, top: io.Folder, span: Span) -> DayFolders {
+  targets = day_links.read_targets(top, span)
+  days = targets.keys().filter(day => span.has(day))
   sets = set_paths(top)
   var folders = DayFolders {}, seen = Seen {}
   for target, linked in days.group_by(day => targets[day]) {

@@ -57,7 +57,7 @@ fn sections(
   found
 }
 
-// `published` has each open day that has a link. The text is safe to print as it is.
+// `published` has each day of the plan's span that has a link. The text is safe to print as it is.
 pub fn text(network: Network, plan: Plan, sets: [DailySet], published: DayFolders) -> Text {
   // What's worded is every difference from the published folders, but for those on blocked days.
   claim before sections(_, _, differences, _) {
