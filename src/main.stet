@@ -2,6 +2,7 @@ import cli
 import io
 import printf
 import system
+import time
 import tzdata
 import zone
 import ./calendar { Day, Span }
@@ -25,20 +26,24 @@ type Command =
 
 data PreviewOptions {
   at: zone.LocalTime?,  // a Swiss time to use in place of now, such as 2027-03-06T00:30
+  until: time.Date?,    // the last operating day to show, such as 2027-03-31
 }
 
 data ApplyOptions {
   approved: cli.File?,  // a saved report; change nothing unless it's what changes would print now
+  until: time.Date?,    // the last operating day to publish; later days keep their links
 }
 
 Command is cli.Cli
-PreviewOptions is cli.Cli { at as "--at TIME" }
-ApplyOptions is cli.Cli { approved as "--approved FILE" }
+PreviewOptions is cli.Cli { at as "--at TIME", until as "--until DATE" }
+ApplyOptions is cli.Cli { approved as "--approved FILE", until as "--until DATE" }
 
 const exit_blocked: u8 = 1
 const exit_failed: u8 = 2
 
 data NotApproved {}
+
+data UntilTooEarly { first_open: Day }
 
 fn swiss_time() -> zone.LocalTime {
   switzerland = tzdata.load("Europe/Zurich") else panic("the time zone is built in")
@@ -49,21 +54,29 @@ fn say(rows: [Text]) {
   io.write_stdout(rows.map(row => "{printf.replace_control_chars(row)}\n").join(""))
 }
 
-fn plan_for_now(top: io.Folder, network: Network) -> Plan {
+fn plan_as_of(network: Network, now: zone.LocalTime, first_open: Day?, until: time.Date?) -> Plan {
+  planned =
+    Plan(network, plan.first_remaining_day(network.files, now), first_open, until?.day_number())
+  span = planned.span
+  if span.ends_before(span.first) { fail UntilTooEarly { first_open: span.first } }
+  planned
+}
+
+fn plan_for_now(top: io.Folder, network: Network, until: time.Date?) -> Plan {
   now = swiss_time()
   first_open = closed_days.first_open_as_of(top, now.date.day_number())
-  Plan(network, plan.first_remaining_day(network.files, now), first_open)
+  plan_as_of(network, now, first_open, until)
 }
 
 // A record that's later than the chosen date can't have been there yet, so it's left out.
-fn plan_for(top: io.Folder, network: Network, chosen: zone.LocalTime?) -> Plan {
-  at = chosen else return plan_for_now(top, network)
+fn plan_for(top: io.Folder, network: Network, chosen: zone.LocalTime?, until: time.Date?) -> Plan {
+  at = chosen else return plan_for_now(top, network, until)
   recorded = closed_days.first_open(top)
   first_open = if recorded is some(day) and day > at.date.day_number() { none } else { recorded }
-  Plan(network, plan.first_remaining_day(network.files, at), first_open)
+  plan_as_of(network, at, first_open, until)
 }
 
-fn read_plan(dir: Path, at: zone.LocalTime?) -> (Network, Plan) {
+fn read_plan(dir: Path, at: zone.LocalTime?, until: time.Date?) -> (Network, Plan) {
   claim if succeeds { result.1.decides_every_day(result.0) }
 
   // It holds the lock, so to wait for a slow reader here would hold up every `apply`.
@@ -72,40 +85,40 @@ fn read_plan(dir: Path, at: zone.LocalTime?) -> (Network, Plan) {
   top = io.Folder.open_to_read(dir)
   _lock = top.lock(shared: true)
   network = Network(sources.load(top))
-  planned = plan_for(top, network, at)
+  planned = plan_for(top, network, at, until)
   (network, planned)
 }
 
-fn run_preview(dir: Path, at: zone.LocalTime?) -> Plan {
+fn run_preview(dir: Path, at: zone.LocalTime?, until: time.Date?) -> Plan {
   claim never uses files except [files.read, io.Folder.lock]
 
-  (network, planned) = read_plan(dir, at)
+  (network, planned) = read_plan(dir, at, until)
   say(preview.rows(network, planned, daily_sets.of_plan(network, planned)))
   planned
 }
 
-fn read_report(dir: Path, at: zone.LocalTime?) -> (Text, Plan) {
+fn read_report(dir: Path, at: zone.LocalTime?, until: time.Date?) -> (Text, Plan) {
   // It holds the lock, as `read_plan` does.
   claim never uses Console
 
   top = io.Folder.open_to_read(dir)
   _lock = top.lock(shared: true)
   network = Network(sources.load(top))
-  planned = plan_for(top, network, at)
+  planned = plan_for(top, network, at, until)
   sets = daily_sets.of_plan(network, planned)
   (report.text(network, planned, sets, published.read(dir, top, planned.span)), planned)
 }
 
-fn run_changes(dir: Path, at: zone.LocalTime?) -> Plan {
+fn run_changes(dir: Path, at: zone.LocalTime?, until: time.Date?) -> Plan {
   claim never uses files except [files.read, io.Folder.lock]
 
-  (text, planned) = read_report(dir, at)
+  (text, planned) = read_report(dir, at, until)
   io.write_stdout(text)
   planned
 }
 
 // `approved` is the saved report, if there is one.
-fn run_apply(dir: Path, approved: List<u8>?) -> Plan {
+fn run_apply(dir: Path, approved: List<u8>?, until: time.Date?) -> Plan {
   // Nothing is changed until the sets or the report have been shown, and no print can end the run
   // unannounced.
   claim before closed_days.close_before(_, _) { io.write_stdout returned _ }
@@ -146,15 +159,17 @@ fn run_apply(dir: Path, approved: List<u8>?) -> Plan {
   // No link is changed and no file is shelved until the past days are on record as closed.
   claim before day_links.apply(_, _) { closed_days.close_before returned _ }
 
-  // The links are made right for the files that were read, from the day that was put on record.
+  // The links are made right for the files that were read, from the day that was put on record up
+  // to `until`.
   claim before day_links.apply(_, pending) {
     any set_folders.provide(_, provided, built) returned _ {
       any closed_days.close_before(_, first_day) returned _ {
-        daily_sets.are_right(provided, built, Span { first: first_day })
+        span = Span { first: first_day, until: until?.day_number() }
+        daily_sets.are_right(provided, built, span)
           and daily_sets.are_shared(provided, built)
           and any sources.load(_) returned files { identical(provided.files, files) }
           and any day_links.read_targets(_, _) returned current {
-            day_links.make_right(pending, current, built, Span { first: first_day })
+            day_links.make_right(pending, current, built, span)
           }
       }
     }
@@ -210,7 +225,7 @@ fn run_apply(dir: Path, approved: List<u8>?) -> Plan {
   top = io.Folder.open_to_edit(dir)
   _lock = top.lock()
   network = Network(sources.load(top))
-  planned = plan_for_now(top, network)
+  planned = plan_for_now(top, network, until)
   sets = daily_sets.of_plan(network, planned)
   changes = day_links.changes(day_links.read_targets(top, planned.span), sets, planned.span)
   if approved is some(saved) {
@@ -241,12 +256,12 @@ fn run_apply(dir: Path, approved: List<u8>?) -> Plan {
 
 fn run(command: Command) -> Plan {
   match command {
-    :preview(dir, options) => run_preview(dir.path(), options.at)
-    :changes(dir, options) => run_changes(dir.path(), options.at)
+    :preview(dir, options) => run_preview(dir.path(), options.at, options.until)
+    :changes(dir, options) => run_changes(dir.path(), options.at, options.until)
     :apply(dir, options) => {
       // It's read before the lock is taken, since it may be a pipe from `changes`.
       approved = options.approved.map(file => io.read(file.path()))
-      run_apply(dir.path(), approved)
+      run_apply(dir.path(), approved, options.until)
     }
   }
 }
@@ -258,6 +273,8 @@ fn main() -> u8 {
       io.Error(failure) => failure.unquoted()
       timetable.Mistake(mistake) => mistake.text()
       NotApproved(_) => "the changes aren't the ones approved, so nothing was changed"
+      UntilTooEarly(days) =>
+        "--until is before the first open day, {calendar.date(days.first_open)}"
       sources.EditedMeanwhile(_) => "the timetables changed during the run, so run it again"
       day_links.NotALink(entry) => "{entry.path}: isn't a link, so move it away first"
       closed_days.NotADate(record) => "{record.path}: expected a date such as 2027-03-01"

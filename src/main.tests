@@ -167,8 +167,8 @@ fn published(day: Int) -> Text? {
   listing
 }
 
-fn expect_apply(exit_code: Int = 0) {
-  outcome = run_command("apply net")
+fn expect_apply(exit_code: Int = 0, options: Str = "") {
+  outcome = run_command("apply net{options}")
   expect (outcome.exit_code, outcome.stderr) == (exit_code, "")
 }
 
@@ -845,6 +845,73 @@ test "a season's edits are reported, approved and published" with scenarios {
       stdout: "BLOCKED, 1 day:\n  tie.txt and works.txt clash on S1 at priority 20\n"
         + "  on 2127-03-08\n\nDays changed: 0\n",
     }
+  })
+}
+
+test "a preview up to a date shows just those days, and the usual files to shelve" with scenarios {
+  with_tool(() => {
+    expected = """
+      From operating day 2027-03-01 until 2027-03-01: 1 distinct set
+
+      Set 9befcd381db23248, 1 day:
+        regular: S1, S3
+        on 2027-03-01
+
+      To shelve, with no remaining date to govern:
+        carnival
+
+      """
+    expect run_command("preview net --until 2027-03-01") == CommandResult { stdout: expected }
+  })
+}
+
+test "a date beyond every calendar only changes the preview's first row" with scenarios {
+  with_tool(() => {
+    expect run_command("preview net --until 9999-12-31")
+      == CommandResult { stdout: example_preview.replace("03-01:", "03-01 until 9999-12-31:") }
+    expect_report(first_report, " --until 9999-12-31")
+  })
+}
+
+test "an --until that isn't a date, or isn't open any more, changes nothing" with scenarios {
+  command = each("preview net", "changes net", "apply net", apply_approved)
+  with_tool(() => {
+    move_clock(44h)  // It's 06:00 on March 3.
+    expect_apply()
+    write_file("net/timetables/sleeper", sleeper)  // So March 2 is closed, but isn't over.
+    approve()
+    before = snapshot()
+    for date in ["soon", "2027-03-32", "2027-3-3", "2027-03-03T12:00"] {
+      outcome = run_command("{command} --until {date}")
+      expect (outcome.exit_code, outcome.stdout) == (2, "")
+      expect outcome.stderr.lines()[0].contains("--until")
+    }
+
+    for date in ["0000-01-01", "2027-03-01", "2027-03-02"] {
+      expect run_command("{command} --until {date}")
+        == failure("--until is before the first open day, 2027-03-03")
+    }
+
+    expect snapshot() == before
+  })
+}
+
+test "later days keep their links, sets and files, even if they're out of date" with scenarios {
+  with_tool(() => {
+    prepare_every_kind_of_change()
+    remove_file("net/timetables/bus")  // That blocks March 2.
+    write_file("net/timetables/summer", "priority 5\nruns 2027-03-04..2027-03-05\nline S1")
+    write_file("net/days/2027-03-05", "by hand")
+    later = (link_of(2), link_of(3))
+    expect_apply(options: " --until 2027-03-01")
+
+    expect published(1) == regular_day.replace("06:08", "06:09")
+    expect (link_of(2), link_of(3)) == later
+    expect (published(2), published(3)) == (works_day, regular_day)
+    expect link_of(4) is none
+    expect read_file("net/days/2027-03-05") == "by hand"
+    expect names_in("net/timetables") == ["regular", "summer", "works"]
+    expect_report("Days changed: 0\n", " --until 2027-03-01")
   })
 }
 

@@ -91,8 +91,9 @@ pub fn shelf_sections(network: Network, plan: Plan) -> List<List<Text>> {
 
 pub fn rows(network: Network, plan: Plan, sets: [DailySet]) -> List<Text> {
   set_count = sets.size.with_noun("distinct set", "distinct sets")
+  until: Text = if plan.span.until is some(last) { " until {calendar.date(last)}" } else { "" }
   var sections: List<List<Text>> = [
-    ["From operating day {calendar.date(plan.span.first)}: {set_count}"],
+    ["From operating day {calendar.date(plan.span.first)}{until}: {set_count}"],
   ]
   sections.append(closed_sections(plan))
   sections.append(set_sections(network, sets))
