@@ -622,9 +622,12 @@ fn snapshot() -> List<(Text, io.Stat)> {
   )
 }
 
-fn expect_refusal(message: Str = "the changes aren't the ones approved, so nothing was changed") {
+fn expect_refusal(
+  message: Str = "the changes aren't the ones approved, so nothing was changed",
+  options: Str = "",
+) {
   before = snapshot()
-  expect run_command(apply_approved) == failure(message)
+  expect run_command("{apply_approved}{options}") == failure(message)
   expect snapshot() == before
 }
 
@@ -912,6 +915,149 @@ test "later days keep their links, sets and files, even if they're out of date" 
     expect read_file("net/days/2027-03-05") == "by hand"
     expect names_in("net/timetables") == ["regular", "summer", "works"]
     expect_report("Days changed: 0\n", " --until 2027-03-01")
+  })
+}
+
+const first_days_preview = """
+  From operating day 2127-03-01 until 2127-03-05: 2 distinct sets
+
+  Set 935068bc7356042d, 3 days:
+    regular.txt: S1, S3
+    on 2127-03-03..2127-03-05
+
+  Set 3aceeabad325d892, 2 days, like the first except:
+    bus.txt: EV1
+    works.txt: S1
+    on 2127-03-01..2127-03-02
+
+  To shelve, with no remaining date to govern:
+    old.txt
+
+  """
+
+const first_days_report = """
+  EV1: (none) -> bus.txt
+    + train 951 24:08 24:35 Wichtrach - Thun
+    on 2127-03-01..2127-03-02
+
+  S1: (none) -> works.txt
+    + train 199 23:46 00:03 Bern - Wichtrach
+    on 2127-03-01..2127-03-02
+
+  S1: (none) -> regular.txt
+    + train 199 23:46 00:18 Bern - Thun
+    on 2127-03-03..2127-03-05
+
+  S3: (none) -> regular.txt
+    + train 301 05:30 06:08 Bern - Biel
+    on 2127-03-01..2127-03-05
+
+  Days changed: 5
+
+  """
+
+const later_days_report = """
+  EV1: (none) -> bus.txt
+    + train 951 24:08 24:35 Wichtrach - Thun
+    on 2127-03-08..2127-03-09
+
+  S1: (none) -> regular.txt
+    + train 199 23:46 00:18 Bern - Thun
+    on 2127-03-06..2127-03-10 mon,thu,fri
+
+  S1: (none) -> works.txt
+    + train 199 23:46 00:03 Bern - Wichtrach
+    on 2127-03-08..2127-03-09
+
+  S3: (none) -> regular.txt
+    + train 301 05:30 06:08 Bern - Biel
+    on 2127-03-06..2127-03-10
+
+  Days changed: 5
+
+  """
+
+const fair_report = """
+  S1: regular.txt -> fair.txt
+    - train 199 23:46 00:18 Bern - Thun
+    on 2127-03-03
+
+  S3: regular.txt -> regular.txt
+    - train 301 05:30 06:08 Bern - Biel
+    + train 301 05:32 06:10 Bern - Biel
+    on 2127-03-01..2127-03-03
+
+  Days changed: 3
+
+  """
+
+const draft_report = """
+  S1: (none) -> regular.txt
+    + train 199 23:46 00:18 Bern - Thun
+    on 2127-03-06..2127-03-07
+
+  S3: regular.txt -> regular.txt
+    - train 301 05:30 06:08 Bern - Biel
+    + train 301 05:32 06:10 Bern - Biel
+    on 2127-03-04..2127-03-05
+
+  S3: (none) -> regular.txt
+    + train 301 05:32 06:10 Bern - Biel
+    on 2127-03-06..2127-03-07
+
+  BLOCKED, 1 day:
+    fair.txt and works.txt clash on S1 at priority 20
+    on 2127-03-08
+
+  Days changed: 4
+
+  """
+
+const one_night_report = """
+  S3: regular.txt -> regular.txt
+    - train 301 05:30 06:08 Bern - Biel
+    + train 301 05:32 06:10 Bern - Biel
+    on 2127-03-04
+
+  Days changed: 1
+
+  """
+
+test "a season is published up to a date, while its later days are drafted" with scenarios {
+  base = "priority 0\nruns 2127-03-01..2127-03-10\n"
+    + "line S1\ntrain 199 23:46 00:18 Bern - Thun\nline S3\ntrain 301 05:30 06:08 Bern - Biel\n"
+  weekends = "priority 20\nruns 2127-03-01..2127-03-09 sat,sun\n"
+  shortened = "{weekends}requires bus.txt\nline S1\ntrain 199 23:46 00:03 Bern - Wichtrach\n"
+  by_bus = "{weekends}line EV1\ntrain 951 24:08 24:35 Wichtrach - Thun\n"
+  fair = "priority 20\nruns 2127-03-03\nruns 2127-03-08\nline S1\n"
+  scenarios.run(main, autostart: false, files: [("net/timetables/regular.txt", base)], () => {
+    write_file("net/timetables/works.txt", shortened)
+    write_file("net/timetables/bus.txt", by_bus)
+    write_file("net/timetables/old.txt", "priority 10\nruns 2020-08-01\nline S3\n")
+    expect run_command("preview net --at 2127-03-01T12:00 --until 2127-03-05")
+      == CommandResult { stdout: first_days_preview }
+    write_file("ok", first_days_report)
+    expect run_command("apply net --until 2127-03-05 --approved ok") == CommandResult {
+      stdout: "{first_days_report}\nTo shelve, with no remaining date to govern:\n  old.txt\n\n"
+        + "Linked 5 days, and unlinked 0.\nShelved 1 file.\n",
+    }
+
+    expect_report(later_days_report)
+    write_file("ok", later_days_report)
+    expect_refusal(options: " --until 2127-03-09")
+
+    write_file("net/timetables/regular.txt", base.replace("05:30 06:08", "05:32 06:10"))
+    write_file("net/timetables/fair.txt", fair)
+    write_file("ok", fair_report)
+    expect run_command("apply net --until 2127-03-03 --approved ok") == CommandResult {
+      stdout: "{fair_report}\nLinked 3 days, and unlinked 0.\nShelved 0 files.\n",
+    }
+
+    expect run_command("changes net --until 2127-03-08")
+      == CommandResult { exit_code: 1, stdout: draft_report }
+    expect_report(one_night_report, " --at 2127-03-05T04:59 --until 2127-03-04")
+    expect run_command("changes net --at 2127-03-05T05:00 --until 2127-03-04")
+      == failure("--until is before the first open day, 2127-03-05")
   })
 }
 
