@@ -1165,13 +1165,15 @@ fn listing_of(files: Files, governors: Map<Text, Int>) -> Text {
 }
 
 // Returns the exit code.
-fn Expected.apply(edit self) -> Int {
+fn Expected.apply(edit self, until: Int?) -> Int {
   if @first_open * 1440 > @now { return 2 }
   first_remaining = model.first_remaining(@files, @now)
-  @first_open = max(@first_open, first_remaining)
+  first_open = max(@first_open, first_remaining)
+  if until is some(last) and last < first_open { return 2 }
+  @first_open = first_open
 
   var exit_code = 0
-  for day in @first_open..=model.last_day {
+  for day in @first_open..=(until else model.last_day) {
     _ = @folders.swap_remove(day)
     match model.governors(@files, day) {
       none => exit_code = 1
@@ -1201,10 +1203,10 @@ fn sections_of(preview_text: Str, title: Str) -> Text {
 
 // The report of the run that led from `before` to `after`. The sections that it shares with the
 // preview are taken from that.
-fn expected_report(before: Expected, after: Expected, preview_text: Str) -> Text {
+fn expected_report(before: Expected, after: Expected, until: Int?, preview_text: Str) -> Text {
   var changes = Map<Text, List<Int>>(), withdrawn = List<Int>()
   for line in ["A", "B", "C"] {
-    for day in after.first_open..=model.last_day {
+    for day in after.first_open..=(until else model.last_day) {
       (published, wanted) = (before.folders.get(day) else "", after.folders.get(day) else "")
       if model.governors(before.files, day) is none {
         if before.folders.has(day) { withdrawn.push_unique(day) }
@@ -1257,7 +1259,13 @@ fn minutes_of(pause: Pause, now: Int) -> Int {
   }
 }
 
-fn run_round(edit expected: Expected, edits: [Edit], is_approved: Bool, pause: Pause) {
+fn run_round(
+  edit expected: Expected,
+  edits: [Edit],
+  is_approved: Bool,
+  pause: Pause,
+  until: Int? = none,
+) {
   for change in edits {
     match change {
       :write(name, file) => {
@@ -1270,20 +1278,22 @@ fn run_round(edit expected: Expected, edits: [Edit], is_approved: Bool, pause: P
     }
   }
 
-  previewed = run_command("preview net")
-  reported = run_command("changes net")
+  options: Text = if until is some(day) { " --until {calendar.date(march(day))}" } else { "" }
+  previewed = run_command("preview net{options}")
+  reported = run_command("changes net{options}")
   write_file("ok", reported.stdout)
-  applied = run_command(if is_approved { apply_approved } else { "apply net" })
+  command = if is_approved { apply_approved } else { "apply net" }
+  applied = run_command("{command}{options}")
   before = copy expected
-  exit_code = expected.apply()
+  exit_code = expected.apply(until)
   expect (previewed.exit_code, applied.exit_code) == (exit_code, exit_code)
   expect applied.stdout.starts_with(if is_approved { reported.stdout } else { previewed.stdout })
   expect_on_disk(expected)
 
   expect reported.exit_code == exit_code
   if exit_code != 2 {
-    expect reported.stdout == expected_report(before, expected, previewed.stdout)
-    expect run_command("changes net").stdout.ends_with("Days changed: 0\n")
+    expect reported.stdout == expected_report(before, expected, until, previewed.stdout)
+    expect run_command("changes net{options}").stdout.ends_with("Days changed: 0\n")
   }
 
   minutes = minutes_of(pause, expected.now)
@@ -1302,6 +1312,26 @@ test "the disk and the report match a model, as files and the clock change" (his
     var expected = Expected {}
     for (edits, is_approved, pause) in history {
       run_round(edit expected, edits, is_approved, pause)
+    }
+  })
+}
+
+// How many days --until is after today's date. Two days back is always too early.
+type Ahead = Int where -2 <= it <= 7
+type Releases = List<(Edits, Bool, Pause, Ahead?)> where it.size <= 6
+
+test "the disk and the report match the model when runs stop at different dates" (
+  first: Edits,
+  releases: Releases,
+) with scenarios {
+  set_time_limit(120s)
+  scenarios.run(main, autostart: false, files: [("net/timetables/.keep", "")], () => {
+    remove_file("net/timetables/.keep")
+    var expected = Expected {}
+    run_round(edit expected, first, false, :no_time)  // This gives the later days links to keep.
+    for (edits, is_approved, pause, ahead) in releases {
+      until = ahead.map(days => expected.now / 1440 + days)
+      run_round(edit expected, edits, is_approved, pause, until)
     }
   })
 }
