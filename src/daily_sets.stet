@@ -87,13 +87,13 @@ proof fn matching_sets_are_shared(network: Network, plan: Plan, sets: [DailySet]
   claim are_shared(network, sets)
 }
 
-// Blocked days have no set, and nor do days on which no line runs.
-pub fn of_plan(network: Network, plan: Plan) -> List<DailySet> {
+// Blocked days have no set, and nor do days on which no line runs. No set gets a reserved name.
+pub fn of_plan(network: Network, plan: Plan, reserved: [Text] = []) -> List<DailySet> {
   proved require plan.decides_every_day(network)
   claim match_groups(result, plan.groups)
   claim are_right(network, result, plan.span) and are_shared(network, result)
 
-  var sets = List<DailySet>(), taken = Set<Text>(), digests = Map<Assignment, [u8; 32]>()
+  var sets = List<DailySet>(), taken = Set.of(reserved), digests = Map<Assignment, [u8; 32]>()
   for decided, days in plan.groups {
     invariant every set in sets {
       taken.has(set.name) and not _rest.has(:governed(set.assignments))

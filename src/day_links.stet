@@ -170,3 +170,22 @@ pub fn linked_names(top: io.Folder) -> Set<Text> {
 
   names
 }
+
+// Returns every name that the links after the span lead through. One that was made by hand may lead
+// to another link in days/, so those are followed.
+pub fn names_after(top: io.Folder, span: Span) -> Set<Text> {
+  var names = Set<Text>()
+  entries = top.list(folder) catch io.Error { reason: :missing, .. } { return names }
+  links = Set.of(entries.filter(entry => entry.stat.kind is :link).map(entry => entry.name))
+  var pending =
+    links.keys().filter(link => calendar.parse_day(link) is some(day) and span.ends_before(day))
+  while pending.pop() is some(link) {
+    target = target_of(top, "{folder}/{link}")
+    for name in target.split('/') {
+      if links.has(name) and not names.has(name) { pending.push(name) }
+      names.add(name)
+    }
+  }
+
+  names
+}

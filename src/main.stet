@@ -7,7 +7,7 @@ import tzdata
 import zone
 import ./calendar { Day, Span }
 import ./closed_days
-import ./daily_sets
+import ./daily_sets { DailySet }
 import ./day_links
 import ./network { Network }
 import ./plan { Plan }
@@ -115,6 +115,19 @@ fn run_changes(dir: Path, at: zone.LocalTime?, until: time.Date?) -> Plan {
   (text, planned) = read_report(dir, at, until)
   io.write_stdout(text)
   planned
+}
+
+// The report leaves out the days after `until`, so an approved run mustn't repair a set that they
+// link to. The earlier days get such a set under another name.
+fn sets_sparing_later_days(top: io.Folder, network: Network, planned: Plan) -> List<DailySet> {
+  later = day_links.names_after(top, planned.span)
+  var spared = List<Text>()
+  loop {
+    sets = daily_sets.of_plan(network, planned, reserved: spared)
+    damaged = set_folders.needing_repair(top, network, sets, later)
+    if damaged.is_empty() { return sets }
+    spared.append(damaged)
+  }
 }
 
 // `approved` is the saved report, if there is one.
@@ -226,7 +239,12 @@ fn run_apply(dir: Path, approved: List<u8>?, until: time.Date?) -> Plan {
   _lock = top.lock()
   network = Network(sources.load(top))
   planned = plan_for_now(top, network, until)
-  sets = daily_sets.of_plan(network, planned)
+  sets = if approved is none {
+    daily_sets.of_plan(network, planned)
+  } else {
+    sets_sparing_later_days(top, network, planned)
+  }
+
   changes = day_links.changes(day_links.read_targets(top, planned.span), sets, planned.span)
   if approved is some(saved) {
     // What's checked and what's published come from one reading of the timetables, under one lock.

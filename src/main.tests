@@ -613,7 +613,7 @@ test "whatever stops apply before it changes anything stops changes too" with sc
 
 const apply_approved = "apply net --approved ok"
 
-fn approve() { write_file("ok", run_command("changes net").stdout) }
+fn approve(options: Str = "") { write_file("ok", run_command("changes net{options}").stdout) }
 
 // Every entry below net/, with its size, time and inode.
 fn snapshot() -> List<(Text, io.Stat)> {
@@ -915,6 +915,68 @@ test "later days keep their links, sets and files, even if they're out of date" 
     expect read_file("net/days/2027-03-05") == "by hand"
     expect names_in("net/timetables") == ["regular", "summer", "works"]
     expect_report("Days changed: 0\n", " --until 2027-03-01")
+  })
+}
+
+fn expect_approved_apply(options: Str) {
+  approve(options)
+  expect_apply(options: " --approved ok{options}")
+  expect_report("Days changed: 0\n", options)
+}
+
+test "only a plain apply repairs a set for the days after --until" with scenarios {
+  is_approved = each(true, false)
+  with_tool(() => {
+    expect_apply()
+    shared = link_of(3)
+    remove_file("{set_of(3)}/S1.txt")
+    if is_approved {
+      expect_approved_apply(" --until 2027-03-02")
+      expect published(3) == "S3.txt\n{regular_s3}"
+
+      // The next run finds the same new name.
+      renamed = link_of(1)
+      expect_approved_apply(" --until 2027-03-02")
+      expect link_of(1) == renamed
+    } else {
+      expect_apply(options: " --until 2027-03-02")
+      expect (link_of(1), published(3)) == (shared, regular_day)
+    }
+
+    expect (published(1), published(2), link_of(3)) == (regular_day, works_day, shared)
+
+    expect_approved_apply(" --until 2027-03-03")
+    expect (link_of(1), link_of(3), published(3)) == (shared, shared, regular_day)
+    expect names_in("net/sets").size == 2
+  })
+}
+
+test "an approved apply leaves a later day's set, whatever has taken its place" with scenarios {
+  (inside, kind) = (each("", "/S1.txt"), each(Substitute.all))
+  with_tool(() => {
+    expect_apply()
+    path = set_of(3).trim_prefix("net/") + inside
+    main_host().run_function(() => substitute(path, kind))
+    unapproved = run_command("changes net --at 2027-03-03T12:00").stdout
+    expect unapproved.ends_with("Days changed: 1\n")
+    expect_approved_apply(" --until 2027-03-02")
+    expect published(1) == regular_day
+    expect_report(unapproved)
+  })
+}
+
+test "an approved apply spares a renamed set too, once that's been edited" with scenarios {
+  with_tool(() => {
+    remove_file("net/timetables/works")
+    remove_file("net/timetables/bus")
+    expect_apply()
+    for day in [3, 2] {
+      write_file("{set_of(day)}/S9.txt", "train {day}")
+      expect_approved_apply(" --until 2027-03-0{day - 1}")
+    }
+
+    expect published(1) == regular_day
+    for day in [2, 3] { expect published(day) == "{regular_day}S9.txt\ntrain {day}" }
   })
 }
 

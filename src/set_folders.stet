@@ -53,6 +53,23 @@ fn is_intact(
   true
 }
 
+// Returns those of `names` that `provide` would build or rebuild.
+pub fn needing_repair(
+  top: io.Folder,
+  network: Network,
+  sets: [DailySet],
+  names: Set<Text>,
+) -> List<Text> {
+  var checked = Set<(Assignment, Int)>(), found = List<Text>()
+  for set in sets {
+    if names.has(set.name) and not is_intact(top, network, set, edit checked) {
+      found.push(set.name)
+    }
+  }
+
+  found
+}
+
 fn discard(top: io.Folder, name: Str) {
   claim before io.Folder.rename(_, from, to, _, _) { from == "sets/{name}" and to == "sets/.trash" }
   claim before io.Folder.remove_tree(_, path, _) { path == "sets/.trash" }
