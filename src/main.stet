@@ -43,6 +43,8 @@ const exit_failed: u8 = 2
 
 data NotApproved {}
 
+data LaterDayFollows { day: Day }
+
 data UntilTooEarly { first_open: Day }
 
 fn swiss_time() -> zone.LocalTime {
@@ -117,14 +119,18 @@ fn run_changes(dir: Path, at: zone.LocalTime?, until: time.Date?) -> Plan {
   planned
 }
 
-// The report leaves out the days after `until`, so an approved run mustn't repair a set that they
-// link to. The earlier days get such a set under another name.
-fn sets_sparing_later_days(top: io.Folder, network: Network, planned: Plan) -> List<DailySet> {
-  later = day_links.names_after(top, planned.span)
+// A set that's named in `untouchable` and needs repair is left as it is, and planned under another
+// name.
+fn sets_sparing(
+  top: io.Folder,
+  network: Network,
+  planned: Plan,
+  untouchable: Set<Text>,
+) -> List<DailySet> {
   var spared = List<Text>()
   loop {
     sets = daily_sets.of_plan(network, planned, reserved: spared)
-    damaged = set_folders.needing_repair(top, network, sets, later)
+    damaged = set_folders.needing_repair(top, network, sets, untouchable)
     if damaged.is_empty() { return sets }
     spared.append(damaged)
   }
@@ -239,17 +245,24 @@ fn run_apply(dir: Path, approved: List<u8>?, until: time.Date?) -> Plan {
   _lock = top.lock()
   network = Network(sources.load(top))
   planned = plan_for_now(top, network, until)
-  sets = if approved is none {
-    daily_sets.of_plan(network, planned)
+
+  // An approval doesn't cover the days after `until`, so nothing that they lead through may change.
+  untouchable = if approved is none {
+    Set<Text>()
   } else {
-    sets_sparing_later_days(top, network, planned)
+    day_links.names_after(top, planned.span)
   }
 
+  sets = sets_sparing(top, network, planned, untouchable)
   changes = day_links.changes(day_links.read_targets(top, planned.span), sets, planned.span)
   if approved is some(saved) {
     // What's checked and what's published come from one reading of the timetables, under one lock.
     text = report.text(network, planned, sets, published.read(dir, top, planned.span))
     if not report.is_saved_as(text, saved) { fail NotApproved {} }
+    for change in changes {
+      if untouchable.has("{calendar.date(change.day)}") { fail LaterDayFollows { day: change.day } }
+    }
+
     io.write_stdout(text)
     for section in preview.shelf_sections(network, planned) { say([""] + section) }
   } else {
@@ -291,6 +304,8 @@ fn main() -> u8 {
       io.Error(failure) => failure.unquoted()
       timetable.Mistake(mistake) => mistake.text()
       NotApproved(_) => "the changes aren't the ones approved, so nothing was changed"
+      LaterDayFollows(link) => "a day after --until links to {calendar.date(link.day)} and would "
+        + "change with it, which isn't approved, so nothing was changed"
       UntilTooEarly(days) =>
         "--until is before the first open day, {calendar.date(days.first_open)}"
       sources.EditedMeanwhile(_) => "the timetables changed during the run, so run it again"

@@ -980,6 +980,32 @@ test "an approved apply spares a renamed set too, once that's been edited" with 
   })
 }
 
+test "an approved apply won't change a link that a later day leads through" with scenarios {
+  target = each("2027-03-01", "../days/2027-03-01/", "monday")
+  with_tool(() => {
+    expect_apply()
+    main_host().run_function(() => {
+      top = io.Folder.open_to_edit("net")
+      file_details.make_symlink_below(top, "days/monday", "2027-03-01")
+      file_details.make_symlink_below(top, "days/2027-03-08", "2027-03-08")
+      file_details.make_symlink_below(top, "days/2027-03-09", target)
+    })
+
+    write_file("net/timetables/bus", bus.replace("28:50", "28:51"))
+    expect_approved_apply(" --until 2027-03-02")  // Only March 2 changes.
+
+    write_file("net/timetables/regular", regular.replace("06:08", "06:09"))
+    approve(" --until 2027-03-02")
+    expect_refusal(
+      "a day after --until links to 2027-03-01 and would change with it, which isn't approved, "
+        + "so nothing was changed",
+      " --until 2027-03-02",
+    )
+    expect_apply(options: " --until 2027-03-02")
+    expect link_of(9) == target
+  })
+}
+
 const first_days_preview = """
   From operating day 2127-03-01 until 2127-03-05: 2 distinct sets
 
