@@ -1215,6 +1215,29 @@ test "whatever fails, a day has a folder while its set is rebuilt" with scenario
   })
 }
 
+test "whatever fails, the days after --until keep their links and folders" with scenarios {
+  set_time_limit(120s)
+  with_tool(() => {
+    prepare_every_kind_of_change()
+    later = (link_of(2), link_of(3))
+
+    // A jump of the date would rightly change which days remain.
+    _ = simulate(except: [:clock_jump], () => run_command("apply net --until 2027-03-01"))
+    scenarios.power_loss()
+    expect (link_of(2), link_of(3)) == later
+    expect (published(2), published(3)) == (works_day, regular_day)
+  })
+}
+
+test "two runs up to different dates act as if one ran after the other" with scenarios {
+  set_time_limit(120s)
+  with_tool(() => {
+    prepare_every_kind_of_change()
+    approve(" --until 2027-03-01")
+    check_concurrent("{apply_approved} --until 2027-03-01", "apply net --until 2027-03-02")
+  })
+}
+
 test "two commands at once act as if one ran after the other" with scenarios {
   set_time_limit(120s)
   (first, second) = each(("apply", "apply"), ("apply", "preview"), ("preview", "apply"))

@@ -55,3 +55,14 @@ Days changed: 363' ]
 "$PROGRAM" apply net --approved report > out
 grep -qx 'Linked 363 days, and unlinked 0.' out
 [ "$("$PROGRAM" changes net)" = 'Days changed: 0' ]
+
+# Another edit is published for March and before, and the rest of the year still waits for it.
+sed 's/^train 7 23:47/train 7 23:48/' net/timetables/base7 > retimed
+mv retimed net/timetables/base7
+"$PROGRAM" changes net --until 2127-03-31 > report
+"$PROGRAM" apply --until 2127-03-31 net --approved report > out
+grep -qx 'Linked 89 days, and unlinked 0.' out
+grep -qx 'Shelved 0 files.' out
+[ "$("$PROGRAM" changes net --until 2127-03-31)" = 'Days changed: 0' ]
+"$PROGRAM" changes net > report
+[ "$(tail -n 1 report)" = 'Days changed: 274' ]
