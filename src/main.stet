@@ -127,6 +127,11 @@ fn sets_sparing(
   planned: Plan,
   untouchable: Set<Text>,
 ) -> List<DailySet> {
+  proved require planned.decides_every_day(network)
+  claim if succeeds {
+    daily_sets.are_right(network, result, planned.span) and daily_sets.are_shared(network, result)
+  }
+
   var spared = List<Text>()
   loop {
     sets = daily_sets.of_plan(network, planned, reserved: spared)
@@ -192,6 +197,18 @@ fn run_apply(dir: Path, approved: List<u8>?, until: time.Date?) -> Plan {
           }
       }
     }
+  }
+
+  // No link after `until` is made, changed or removed.
+  claim before day_links.apply(_, pending) {
+    if until is some(last) {
+      every change in pending { change.day <= last.day_number() }
+    }
+  }
+
+  // Nothing is changed if `until` is before the first open day.
+  claim before closed_days.close_before(_, first_day) {
+    if until is some(last) { first_day <= last.day_number() }
   }
 
   // The days that are closed are those that an earlier run closed, and those that are over now.

@@ -168,15 +168,25 @@ pub spec fn is_right(network: Network, decided: Outcome, day: Day) -> Bool {
   }
 }
 
-// Some line runs, and neither a tie nor a missing companion blocks the day.
-pub spec fn gets_folder(network: Network, day: Day) -> Bool {
-  any line: Text { not is_idle(network, line, day) }
-    and every line: Text { not is_contested(network, line, day) }
-    and every id in 0..network.files.size {
-      every line: Text {
-        if network.governs(id, line, day) { has_companions(network, id, day) }
-      }
+// Neither a tie nor a missing companion blocks the day.
+pub spec fn is_clear(network: Network, day: Day) -> Bool {
+  every line: Text { not is_contested(network, line, day) } and every id in 0..network.files.size {
+    every line: Text {
+      if network.governs(id, line, day) { has_companions(network, id, day) }
     }
+  }
+}
+
+// Some line runs, and the day isn't blocked.
+pub spec fn gets_folder(network: Network, day: Day) -> Bool {
+  any line: Text { not is_idle(network, line, day) } and is_clear(network, day)
+}
+
+pub proof fn clear_if_governed(network: Network, decided: Outcome, day: Day) {
+  require is_right(network, decided, day)
+  claim is_clear(network, day) == (decided is :governed(_))
+
+  if decided is :governed(assignments) { lists_governors(network, assignments, day) }
 }
 
 pub proof fn folder_if_governed(network: Network, decided: Outcome, day: Day) {

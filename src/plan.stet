@@ -133,6 +133,18 @@ fn group_days(network: Network, first: Day) -> Groups {
 }
 
 fn limit_to(span: Span, groups: Groups) -> Groups {
+  claim every decided, inside in result {
+    groups.get(decided) is some(days)
+      and inside.size > 0
+      and every day in inside { span.has(day) and days.has(day) }
+  }
+
+  claim every decided, days in groups {
+    every day in days {
+      if span.has(day) { result.get(decided) is some(inside) and inside.has(day) }
+    }
+  }
+
   var limited: Groups = Map()
   for decided, days in groups {
     inside = days.filter(day => span.has(day))
@@ -232,6 +244,24 @@ proof fn needed_governs(network: Network, groups: Groups, first: Day, id: Int) {
   }
 }
 
+pub spec fn is_clear(network: Network, span: Span) -> Bool {
+  every day: Day {
+    if span.has(day) { outcome.is_clear(network, day) }
+  }
+}
+
+proof fn clear_if_all_governed(network: Network, groups: Groups, span: Span) {
+  require has_every_day(network, groups, span), is_right(network, groups, span)
+  require every _, days in groups { days.size > 0 }
+  claim is_clear(network, span) == every decided, _ in groups { decided is :governed(_) }
+
+  prove every decided, days in groups {
+    every day in days { outcome.is_clear(network, day) == (decided is :governed(_)) }
+  } by {
+    outcome.clear_if_governed(network, decided, day)
+  }
+}
+
 pub data Plan {
   span: Span,         // the days whose links may change
   closed: List<Day>,  // days before it that an earlier run closed, though they aren't over
@@ -259,7 +289,7 @@ pub spec fn Plan.retires_safely(self, network: Network) -> Bool {
 
 // Unless a day is blocked or closed early, every file that governs no remaining day is retired.
 pub spec fn Plan.retires_fully(self, network: Network) -> Bool {
-  if @closed.size == 0 and every decided, _ in @groups { decided is :governed(_) } {
+  if @closed.size == 0 and is_clear(network, Span { first: @span.first }) {
     every id in 0..network.files.size { @retired.has(id) or governs_from(network, id, @span.first) }
   }
 }
@@ -281,12 +311,16 @@ pub fn Plan.new(
   claim result.retires_safely(network)
   claim result.retires_fully(network)
 
+  // A blocked day after `until` doesn't count.
+  claim result.has_blocked_days() == not is_clear(network, result.span)
+
   first_day = max(first_remaining, first_open else first_remaining)
   var closed = List<Day>()
   for day in first_remaining..first_day { closed.push(day) }
 
   // The days after `until` are decided too, since their files mustn't be retired.
   groups = group_days(network, first_day)
+  proof clear_if_all_governed(network, groups, Span { first: first_day })
   still_running = Set.of(involved_files(network, closed))
   retired = unneeded_files(network, groups).filter(id => not still_running.has(id))
   prove every id in retired {
@@ -308,6 +342,7 @@ pub fn Plan.new(
   span = Span { first: first_day, until }
   limited = limit_to(span, groups)
   proof right_groups_share(network, limited, span)
+  proof clear_if_all_governed(network, limited, span)
   Plan { span, closed, groups: limited, retired }
 }
 
