@@ -185,8 +185,6 @@ pub spec fn gets_folder(network: Network, day: Day) -> Bool {
 pub proof fn clear_if_governed(network: Network, decided: Outcome, day: Day) {
   require is_right(network, decided, day)
   claim is_clear(network, day) == (decided is :governed(_))
-
-  if decided is :governed(assignments) { lists_governors(network, assignments, day) }
 }
 
 pub proof fn folder_if_governed(network: Network, decided: Outcome, day: Day) {

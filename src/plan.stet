@@ -320,7 +320,6 @@ pub fn Plan.new(
 
   // The days after `until` are decided too, since their files mustn't be retired.
   groups = group_days(network, first_day)
-  proof clear_if_all_governed(network, groups, Span { first: first_day })
   still_running = Set.of(involved_files(network, closed))
   retired = unneeded_files(network, groups).filter(id => not still_running.has(id))
   prove every id in retired {
