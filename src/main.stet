@@ -153,7 +153,8 @@ fn run_apply(dir: Path, approved: List<u8>?, until: time.Date?) -> Plan {
   claim before closed_days.close_before(_, first_day) {
     if approved is some(saved) {
       any report.text(_, reported, _, _) returned text {
-        saved.replace("\r\n", "\n") == text.bytes and reported.span.first == first_day
+        saved.replace("\r\n", "\n") == text.bytes
+          and reported.span == Span { first: first_day, until: until?.day_number() }
       }
     }
   }
