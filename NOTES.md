@@ -50,5 +50,6 @@
 - In the report, a line's file differs if any byte does. So trains that were only reordered, or a comment that was added by hand, give a section with no train rows.
 - A published line's file is a plain file with the name that `apply` would give it, such as `S1.txt`. So `s1.txt`, `notes.txt`, a folder and a link are ignored. Its trains are the rows whose first word is `train`.
 - A link that was made by hand counts by where it leads. A set is a real folder in sets/ with a set's name, so a link to any other folder, or one that leaves DIR on its way, gives its day an empty one in the report.
+- To find what a day after `--until` leads through, only the links in days/ are followed. So a set that it reaches only by a hand-made link elsewhere may be repaired or deleted.
 - An approval covers the report alone. Files are shelved as usual, though the report doesn't list them.
 - If `apply --approved` is interrupted after it has changed some days, the approved report no longer fits. The rest needs a new report, or a plain `apply`.

@@ -37,6 +37,15 @@ The heading has the published source and the new one. `(none)` means that the fo
 
 If the saved report isn't exactly what `changes` would print now, even just because a day has ended, `apply --approved` changes nothing and exits with 2. CR LF counts as LF.
 
+## Publishing up to a date
+
+    tmp/main changes tmp/bern --until 2027-03-31 > report.txt
+    tmp/main apply tmp/bern --until 2027-03-31 --approved report.txt
+
+With `--until`, `preview`, `changes` and `apply` deal only with the open days up to and including that operating day, night trains and all. Only those days are shown and counted, and the exit code is 1 only if one of them is blocked. A later day keeps the link that it has, even if that's out of date, and gets none if it has none. Files are shelved as usual, so one that governs a later day stays.
+
+The date isn't remembered, and may be beyond every calendar. If it's before the first open day, the run changes nothing and exits with 2.
+
 ## A timetable file
 
     # Track renewal beyond Münsingen
@@ -66,13 +75,14 @@ A train belongs to the day on which it starts, so Sunday's 23:46 above is in Sun
 
 A day is *open* if it isn't over and no earlier run has closed it. Proved, for any timetables:
 - **Calendars.** A file runs on a date exactly if a `runs` period has that date and its weekday, and no `except` period does.
-- **Each day.** Every open day in a calendar is decided. Unless it's blocked, each running line gets exactly one file, which outranks all the others, and each of those files has its companions. A tie for the highest priority blocks its day, and a day is only blocked by a tie or by a companion that doesn't apply.
+- **Each day.** Every open day in a calendar, up to any `--until`, is decided. Unless it's blocked, each running line gets exactly one file, which outranks all the others, and each of those files has its companions. A tie for the highest priority blocks its day, and a day is only blocked by a tie or by a companion that doesn't apply.
 - **Companions.** No `requires` row is lost when a file is read.
 - **Night trains.** A day is over once it's 05:00 the next morning and all of its trains are due to have arrived, and not before. No `train` row's arrival is left out of that, and one that's written earlier than its departure counts as after midnight.
-- **Sharing.** Two open days that get a folder have the same set exactly if the same files govern their lines.
+- **Sharing.** Two days that a run gives a folder have the same set exactly if the same files govern their lines.
 - **Links.** If `apply` ends without an error, each open day that has a running line and isn't blocked is linked to its own set, and every other open day has no link. It makes or removes no other dated link.
+- **Up to a date.** With `--until`, that goes for the open days up to the date, whose files are chosen by the same rules as without it. No later link is made, changed or removed, and a later blocked day doesn't make the plan count as blocked. If the date is before the first open day, nothing is changed.
 - **Past days.** No link is changed for a day that's over, or that's before the date in first-open-day. That date never goes back, and is saved before any link or timetable is touched.
-- **The shelf.** No file that's moved governs, or ties for, any line on a day that isn't over. The files that are moved are the ones that the plan retired, and all of them if `apply` ends without an error. Unless a day is blocked, or was closed before it was over, those are all the files that govern no open day. Shelving doesn't delete or replace a file.
+- **The shelf.** No file that's moved governs, or ties for, any line on a day that isn't over, even after `--until`. The files that are moved are the ones that the plan retired, and all of them if `apply` ends without an error. Unless a day is blocked, or was closed before it was over, those are all the files that govern no open day. Shelving doesn't delete or replace a file.
 - **Order.** `apply` has built each set, or found it intact, before it changes a link. It finishes the links before it shelves, or removes unused sets. Building and removing sets changes nothing outside sets/. `preview` and `changes` only read.
 - **Differences.** Given the folders as read and as planned, a line is found changed on exactly the days when its file differs, apart from the blocked ones. Taking away the trains that go and adding those that come gives just the new trains, repeats included, and no train both goes and comes.
 - **Approval.** With `--approved`, nothing is changed unless the saved text is the report. That report is made from the very timetables and sets that are then built, and from folders that were read after the lock was taken.
@@ -83,8 +93,9 @@ The proofs start from what was read, and stop at the calls that make a link, rem
 - Which files a blocked or closed day keeps beyond those that have it in their calendars, and that shelving changes no open day's files.
 - The rest of the report: reading the published folders, working out the planned ones, finding a file's source and trains, and the wording and order of the rows. The whole report is compared with a model in the history below, where no day may be reported as changed straight after an `apply`.
 - That an approved `apply` publishes nothing else if a timetable is edited at any point of its run, or if another `apply` runs at the same time.
+- That the days after `--until` keep their sets, and that an approved `apply` doesn't change their trains by repairing a set or changing a link that they lead through.
 - The preview's text, the exit code, and what happens if the output fails or isn't read.
-- What's on the disk afterward. It's compared with a model after each run of a generated history, in which files are edited and the clock moves on or back. Those files have weekdays, exceptions, two companions and night trains.
+- What's on the disk afterward. It's compared with a model after each run of a generated history, in which files are edited, the clock moves on or back, and runs stop at different dates. Those files have weekdays, exceptions, two companions and night trains.
 - Kills, power cuts, disk errors and two runs at once: each day has its whole old folder or its whole new one, though an interrupted run may leave some days old and some new. NOTES.md has an exception for disks such as NFS.
 
 Checked on every run: that first-open-day isn't later than today, and that the timetables haven't changed just before any are shelved.
