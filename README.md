@@ -77,23 +77,26 @@ A day is *open* if it isn't over and no earlier run has closed it. Proved, for a
 - **Calendars.** A file runs on a date exactly if a `runs` period has that date and its weekday, and no `except` period does.
 - **Each day.** Every open day in a calendar, up to any `--until`, is decided. Unless it's blocked, each running line gets exactly one file, which outranks all the others, and each of those files has its companions. A tie for the highest priority blocks its day, and a day is only blocked by a tie or by a companion that doesn't apply.
 - **Companions.** No `requires` row is lost when a file is read.
-- **Night trains.** A day is over once it's 05:00 the next morning and all of its trains are due to have arrived, and not before. No `train` row's arrival is left out of that, and one that's written earlier than its departure counts as after midnight.
-- **Sharing.** Two days that a run gives a folder have the same set exactly if the same files govern their lines.
-- **Links.** If `apply` ends without an error, each open day that has a running line and isn't blocked is linked to its own set, and every other open day has no link. It makes or removes no other dated link.
-- **Up to a date.** With `--until`, that goes for the open days up to the date, whose files are chosen by the same rules as without it. No later link is made, changed or removed, and a later blocked day doesn't make the plan count as blocked. If the date is before the first open day, nothing is changed.
+- **Night trains.** A day is over once it's 05:00 the next morning and all of its trains are due to have arrived, and not before. That counts every `train` row now in the day's timetable files, but not a train that's only left in its published folder. An arrival that's written earlier than its departure counts as after midnight.
+- **Sharing.** Of the days that one run publishes, two have the same set exactly if the same files govern their lines.
+- **Links.** If `apply` ends without an error, each open day up to any `--until` is linked to its set, or has no link if it's blocked or no line runs. It makes or removes no other dated link.
+- **Up to a date.** With `--until`, `apply` chooses each day's files by the same rules as without it. It makes, changes or removes no later link, and doesn't count a later day as blocked. If the date is before the first open day, nothing is changed.
 - **Past days.** No link is changed for a day that's over, or that's before the date in first-open-day. That date never goes back, and is saved before any link or timetable is touched.
-- **The shelf.** No file that's moved governs, or ties for, any line on a day that isn't over, even after `--until`. The files that are moved are the ones that the plan retired, and all of them if `apply` ends without an error. Unless a day is blocked, or was closed before it was over, those are all the files that govern no open day. Shelving doesn't delete or replace a file.
+- **The shelf.** No file that's moved governs, or ties for, any line on a day that isn't over, even after `--until`. If `apply` ends without an error, it has moved every file that governs no open day. Some may stay while a day is blocked (even after `--until`), or was closed before it was over. Shelving doesn't delete or replace a file.
 - **Order.** `apply` has built each set, or found it intact, before it changes a link. It finishes the links before it shelves, or removes unused sets. Building and removing sets changes nothing outside sets/. `preview` and `changes` only read.
-- **Differences.** Given the folders as read and as planned, a line is found changed on exactly the days when its file differs, apart from the blocked ones. Taking away the trains that go and adding those that come gives just the new trains, repeats included, and no train both goes and comes.
-- **Approval.** With `--approved`, nothing is changed unless the saved text is the report. That report is made from the very timetables and sets that are then built, and from folders that were read after the lock was taken.
+- **Differences.** Blocked days aside, a line is found changed on exactly the days when its published file differs from its planned one. Taking away the trains that go and adding those that come gives just the new trains, repeats included, and no train both goes and comes.
+- **Approval.** With `--approved`, nothing is changed unless the saved text is the report. That report is made from the very timetables and sets that are then built, and from folders that were read after the lock was taken. An approval doesn't cover shelving, or stray files in a day's folder, which `apply` deletes without listing them.
+
+For a past day, or one after `--until`, it's only proved that the link stays, and not that the trains behind it do. They can change if a shared set is repaired. If the link was made by hand to lead through another link, they can change or vanish, even with `--approved`. REVIEWS.md has the cases.
 
 The proofs start from what was read, and stop at the calls that make a link, remove one or move a file. They suppose that nobody else changes the folder meanwhile. Only tested:
-- The rest of reading: where a row ends, a file's dates, priority and lines, that it has no companions but those it names, the Swiss time, the links that are already there, and that first-open-day reads back as it was saved.
+- That `--until`, `--approved` and `--at` are passed on from the command line, and that `preview` and `changes` deal with the same days as `apply`.
+- The rest of reading: that no timetable file is overlooked, where a row ends, a file's dates, priority, lines and each line's trains, that it has no companions but those it names, the Swiss time, the links that are already there, and that first-open-day reads back as it was saved.
 - What's inside a set's folder, that a set is named by its contents and so is shared with past days, and which sets are still linked and so are kept.
 - Which files a blocked or closed day keeps beyond those that have it in their calendars, and that shelving changes no open day's files.
 - The rest of the report: reading the published folders, working out the planned ones, finding a file's source and trains, and the wording and order of the rows. The whole report is compared with a model in the history below, where no day may be reported as changed straight after an `apply`.
 - That an approved `apply` publishes nothing else if a timetable is edited at any point of its run, or if another `apply` runs at the same time.
-- That the days after `--until` keep their sets, and that an approved `apply` doesn't change their trains by repairing a set or changing a link that they lead through.
+- That the days after `--until` keep their sets, and that an approved `apply` doesn't change their trains by repairing a set or changing a link in days/ that they lead through.
 - The preview's text, the exit code, and what happens if the output fails or isn't read.
 - What's on the disk afterward. It's compared with a model after each run of a generated history, in which files are edited, the clock moves on or back, and runs stop at different dates. Those files have weekdays, exceptions, two companions and night trains.
 - Kills, power cuts, disk errors and two runs at once: each day has its whole old folder or its whole new one, though an interrupted run may leave some days old and some new. NOTES.md has an exception for disks such as NFS.
