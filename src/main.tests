@@ -1149,6 +1149,96 @@ test "a season is published up to a date, while its later days are drafted" with
   })
 }
 
+const ten_days =
+  "priority 0\nruns 2127-03-01..2127-03-10\nline S1\ntrain 1 05:16 05:48 Bern - Thun\n"
+
+fn with_ten_days(scene: fn()) {
+  scenarios.run(main, autostart: false, files: [("net/timetables/regular.txt", ten_days)], scene)
+}
+
+test "a corrected date says that the shelved base would govern again" with scenarios {
+  closure = "priority 20\nruns 2127-03-01..2127-03-20\nline S1\n"
+  closing = "S1: (none) -> closure.txt\n  on 2127-03-01..2127-03-20\n\nDays changed: 20\n"
+  with_ten_days(() => {
+    write_file("net/timetables/closure.txt", closure)
+    write_file("ok", closing)
+    expect run_command(apply_approved) == CommandResult {
+      stdout: "{closing}\nTo shelve, with no remaining date to govern:\n  regular.txt\n\n"
+        + "Linked 20 days, and unlinked 0.\nShelved 1 file.\n",
+    }
+
+    write_file("net/timetables/closure.txt", closure.replace("03-20", "03-02"))
+    expect_report("""
+      S1: closure.txt -> (none)
+        on 2127-03-03..2127-03-20
+
+      Shelved, but would govern: regular.txt
+        on 2127-03-03..2127-03-10
+
+      Days changed: 18
+
+      """)
+
+    write_file("net/timetables/old.txt", "priority 5\nruns 2020-08-01\nline S1\n")
+    expected = """
+      From operating day 2127-03-02 until 2127-03-05: 1 distinct set
+
+      Set 17215fdc5f958303, 1 day:
+        closure.txt: S1
+        on 2127-03-02
+
+      Shelved, but would govern: regular.txt
+        on 2127-03-03..2127-03-05
+
+      To shelve, with no remaining date to govern:
+        old.txt
+
+      """
+    expect run_command("preview net --at 2127-03-02T12:00 --until 2127-03-05")
+      == CommandResult { stdout: expected }
+  })
+}
+
+test "each shelved file that would govern has a section, after the blocked days" with scenarios {
+  with_ten_days(() => {
+    for name in ["a.txt", "b.txt"] {
+      write_file("net/timetables/{name}", "priority 5\nruns 2127-03-10\nline S1\n")
+    }
+
+    write_file("net/shelf/regular.txt", ten_days.replace("05:16", "05:15"))
+    write_file(
+      "net/shelf/holiday.txt",
+      "priority 10\nruns 2127-03-01\nruns 2127-03-09..2127-03-10\nrequires gone.txt\nline s1\n",
+    )
+    write_file("net/shelf/holiday.txt.2", "priority 5\nruns 2127-03-09..2127-03-10\nline S1\n")
+    write_file("net/shelf/bus.txt", "priority -1\nruns 2127-03-04\nline S1\nline EV1\n")
+    write_file("net/shelf/readme.txt", "Retired files are kept here.\n")
+    expected = """
+      S1: (none) -> regular.txt
+        + train 1 05:16 05:48 Bern - Thun
+        on 2127-03-02..2127-03-09
+
+      BLOCKED, 1 day:
+        a.txt and b.txt clash on S1 at priority 5
+        on 2127-03-10
+
+      Shelved, but would govern: bus.txt
+        on 2127-03-04
+
+      Shelved, but would govern: holiday.txt
+        on 2127-03-09..2127-03-10
+
+      Shelved, but would govern: holiday.txt.2
+        on 2127-03-09
+
+      Days changed: 8
+
+      """
+    expect run_command("changes net --at 2127-03-02T12:00")
+      == CommandResult { exit_code: 1, stdout: expected }
+  })
+}
+
 // Leaves the next run with a day to relink, a day to unlink, a file to shelve and sets to remove.
 fn prepare_every_kind_of_change() {
   expect_apply()
