@@ -1357,7 +1357,7 @@ data Expected {
   now: Int = 1440 + 10 * 60,
   first_open: Int = 0,
   files: Files = Map(),
-  shelf: Map<Text, Text> = Map(),
+  shelf: Map<Text, SmallFile> = Map(),
   folders: Map<Int, Text> = Map(),  // each day's, as `published` gives it
 }
 
@@ -1387,7 +1387,7 @@ fn Expected.apply(edit self, until: Int?) -> Int {
   for name in model.retired(@files, first_remaining, @first_open) {
     file = @files.swap_remove(name) else panic("it's one of the files")
     earlier = @shelf.count((place, _) => place.starts_with("{name}"))
-    @shelf[if earlier == 0 { "{name}" } else { "{name}.{earlier + 1}" }] = file.text()
+    @shelf[if earlier == 0 { "{name}" } else { "{name}.{earlier + 1}" }] = file
   }
 
   exit_code
@@ -1400,6 +1400,22 @@ fn date_rows(days: [Int]) -> Text {
 fn sections_of(preview_text: Str, title: Str) -> Text {
   sections = preview_text.trim().split_text("\n\n").filter(section => section.starts_with(title))
   sections.map(section => "{section}\n\n").join("")
+}
+
+fn expected_shelf_sections(before: Expected, first_open: Int, until: Int?) -> Text {
+  var text = ""
+  for name in before.shelf.keys().sorted() {
+    var days = List<Int>()
+    for day in first_open..=(until else model.last_day) {
+      if model.would_govern(before.files, before.shelf[name], day) { days.push(day) }
+    }
+
+    if not days.is_empty() {
+      text.add("Shelved, but would govern: {name}\n{date_rows(days)}\n")
+    }
+  }
+
+  text
 }
 
 // The report of the run that led from `before` to `after`. The sections that it shares with the
@@ -1421,6 +1437,7 @@ fn expected_report(before: Expected, after: Expected, until: Int?, preview_text:
   sections_of(preview_text, "Closed")
     + changes.map((change, days) => "{change}{date_rows(days)}\n").join("")
     + sections_of(preview_text, "BLOCKED")
+    + sections_of(preview_text, "Shelved")
     + "Days changed: {Set.of(changes.values().flat_map(days => days)).size}\n"
 }
 
@@ -1444,7 +1461,8 @@ fn expect_on_disk(expected: Expected) {
 
   timetables = Map.of_pairs(expected.files.map((name, file) => ("{name}", file.text())))
   expect contents_of("timetables") == timetables
-  expect contents_of("shelf") == expected.shelf
+  expect contents_of("shelf")
+    == Map.of_pairs(expected.shelf.map((name, file) => (name, file.text())))
 }
 
 type Edit = write(SmallNumber, SmallFile) | remove(SmallNumber)
@@ -1493,6 +1511,8 @@ fn run_round(
 
   expect reported.exit_code == exit_code
   if exit_code != 2 {
+    expect sections_of(previewed.stdout, "Shelved")
+      == expected_shelf_sections(before, expected.first_open, until)
     expect reported.stdout == expected_report(before, expected, until, previewed.stdout)
     expect run_command("changes net{options}").stdout.ends_with("Days changed: 0\n")
   }
@@ -1534,5 +1554,28 @@ test "the disk and the report match the model when runs stop at different dates"
       until = ahead.map(days => expected.now / 1440 + days)
       run_round(edit expected, edits, is_approved, pause, until)
     }
+  })
+}
+
+type SmallShelf = List<SmallFile> where it.size <= 3
+
+test "the shelved files that are mentioned match the model, whatever is on the shelf" (
+  shelf: SmallShelf,
+  edits: Edits,
+  is_approved: Bool,
+  pause: Pause,
+  until: model.SmallDay?,
+) with scenarios {
+  set_time_limit(120s)
+  scenarios.run(main, autostart: false, files: [("net/timetables/.keep", "")], () => {
+    remove_file("net/timetables/.keep")
+    var expected = Expected {}
+    run_round(edit expected, [], false, pause)
+    for name, file in shelf {
+      write_file("net/shelf/{name}", file.text())
+      expected.shelf["{name}"] = file
+    }
+
+    run_round(edit expected, edits, is_approved, :no_time, until.map(day => Int(day)))
   })
 }

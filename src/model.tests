@@ -132,6 +132,17 @@ pub fn retired(files: Files, first_remaining: Int, first_open: Int) -> List<Int>
   files.keys().filter(name => not kept.has(name)).sorted()
 }
 
+// Brought back alone, the shelved file would be the only one at the top for one of its lines.
+pub fn would_govern(files: Files, shelved: SmallFile, day: Int) -> Bool {
+  for line in shelved.lines.names.words() {
+    rivals = files.values().filter(file => file.runs_on(day) and file.lines.names.contains(line))
+    top = rivals.map(file => Int(file.priority)).max() else -1
+    if shelved.runs_on(day) and shelved.priority > top { return true }
+  }
+
+  false
+}
+
 // A line's file in a day's listing, in which each file's name is followed by its rows.
 fn file_in(listing: Str, line: Str) -> List<Text> {
   (_, some(rest)) = listing.cut_text("{line}.txt\n") else return []
