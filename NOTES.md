@@ -3,6 +3,7 @@
 ## Open questions about the spec
 - **May `apply --approved --until` repair a set that later days share?** It doesn't, since the report leaves those days out, and rule 10 excepts only past days. They keep the set as it was edited or deleted by hand, and the days up to DATE get a whole one under another name. A plain `apply --until` repairs it in place, for the later days too.
 - **What if a later day's link was made by hand to lead through an earlier day's,** as `2027-03-09 -> 2027-03-01` does? If the earlier link would change, `apply --approved --until` changes nothing and exits with 2, again for rule 10. A plain `apply --until` goes ahead.
+- **What if a file on the shelf can't be read,** as when permission is denied? It may be a timetable that would govern, so for rule 14 the run stops with 2 before it changes anything.
 
 ## Rules that must always hold
 1. Each line that runs on a day has exactly one file in that day's folder: the one with the highest priority.
@@ -18,6 +19,7 @@
 11. Straight after an `apply` that ends without an error, `changes` with the same `--until` reports no day as changed.
 12. With `--until DATE`, each open day up to DATE gets just the lines and trains that it would get without it.
 13. No link after DATE is made, changed or removed. Such a day may be out of date, so rules 1, 2 and 6 hold for it as of the run that last published it.
+14. No shelved file that would govern a day of the run goes unmentioned in the preview or the report.
 
 ## Other rules
 - Timetables are in the format that README.md defines. A departure written as 00:30 is early on its own date, and one for the night after is written 24:30, as in GTFS.
@@ -28,6 +30,8 @@
 - If yesterday's last train is deleted after 05:00, the day is over at once, and its folder keeps the train. A closure with a higher priority does take it out.
 - A train that's added to a closed day isn't published. The preview and the report say that the day is closed, and the exit code is still 0. No file for that day is shelved until the train has arrived.
 - A base timetable is retired if changes outrank it on all of its remaining dates. If a change is then withdrawn, the base has to be moved back from the shelf.
+- Each shelved file is compared with timetables/ alone. A tie doesn't count, and nor do companions, other shelved files or whether the day is blocked. Its section is part of the report, so an approval lapses if that changes.
+- On the shelf, anything but a valid timetable in a plain file is ignored, and no name is skipped, not even one that ends with `~`. A shelf that isn't a real folder counts as empty.
 - Without `--until`, days are linked to the end of the last calendar, however far ahead that is.
 - `--until` doesn't affect which files are read or shelved. So a mistake in a draft for later days stops the run, and a file that such a draft outranks on all of its remaining dates is shelved, even while later days still show its trains.
 - With `--until`, the preview and the report still list the days that were closed before they were over.

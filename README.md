@@ -21,6 +21,13 @@ The exit code is 0 if all is well, 1 if some days are blocked (`apply` still bui
 
 A line's file in a set is a read-only copy of that line's trains from the governing file, which its first row names. Make your edits in timetables/, and run `apply` again.
 
+A shelved file may be missed later, as when a closure that outranked it is cut short. The preview and the report then say so, after any blocked days:
+
+    Shelved, but would govern: regular.txt
+      on 2027-03-03..2027-03-10
+
+Those are the open days of its calendar on which, for one of its lines, it has a higher priority than every file in timetables/. Nothing is moved back for you, and the exit code isn't affected.
+
 ## Approving a change
 
     tmp/main changes tmp/bern > report.txt            # what apply would change; it takes --at too
@@ -83,6 +90,7 @@ A day is *open* if it isn't over and no earlier run has closed it. Proved, for a
 - **Up to a date.** With `--until`, `apply` chooses each day's files by the same rules as without it. It makes, changes or removes no later link, and doesn't count a later day as blocked. If the date is before the first open day, nothing is changed.
 - **Past days.** No link is changed for a day that's over, or that's before the date in first-open-day. That date never goes back, and is saved before any link or timetable is touched.
 - **The shelf.** No file that's moved governs, or ties for, any line on a day that isn't over, even after `--until`. If `apply` ends without an error, it has moved every file that governs no open day. Some may stay while a day is blocked (even after `--until`), or was closed before it was over. Shelving doesn't delete or replace a file.
+- **Missed files.** The days that are found for a shelved file are exactly the open ones, up to any `--until`, on which it would outrank every timetable for one of its lines. Reading the shelf and printing those days are only tested.
 - **Order.** `apply` has built each set, or found it intact, before it changes a link. It finishes the links before it shelves, or removes unused sets. Building and removing sets changes nothing outside sets/. `preview` and `changes` only read.
 - **Differences.** Blocked days aside, a line is found changed on exactly the days when its published file differs from its planned one. Taking away the trains that go and adding those that come gives just the new trains, repeats included, and no train both goes and comes.
 - **Approval.** With `--approved`, nothing is changed unless the saved text is the report. That report is made from the very timetables and sets that are then built, and from folders that were read after the lock was taken. An approval doesn't cover shelving, or stray files in a day's folder, which `apply` deletes without listing them.

@@ -16,7 +16,7 @@ import ./published
 import ./report
 import ./set_folders
 import ./sources
-import ./timetable
+import ./timetable { Timetable }
 
 // Builds each operating day's folder from the files in DIR/timetables.
 type Command =
@@ -78,7 +78,11 @@ fn plan_for(top: io.Folder, network: Network, chosen: zone.LocalTime?, until: ti
   plan_as_of(network, at, first_open, until)
 }
 
-fn read_plan(dir: Path, at: zone.LocalTime?, until: time.Date?) -> (Network, Plan) {
+fn read_plan(
+  dir: Path,
+  at: zone.LocalTime?,
+  until: time.Date?,
+) -> (Network, Plan, List<Timetable>) {
   claim if succeeds { result.1.decides_every_day(result.0) }
 
   // It holds the lock, so to wait for a slow reader here would hold up every `apply`.
@@ -88,14 +92,14 @@ fn read_plan(dir: Path, at: zone.LocalTime?, until: time.Date?) -> (Network, Pla
   _lock = top.lock(shared: true)
   network = Network(sources.load(top))
   planned = plan_for(top, network, at, until)
-  (network, planned)
+  (network, planned, sources.load_shelf(top))
 }
 
 fn run_preview(dir: Path, at: zone.LocalTime?, until: time.Date?) -> Plan {
   claim never uses files except [files.read, io.Folder.lock]
 
-  (network, planned) = read_plan(dir, at, until)
-  say(preview.rows(network, planned, daily_sets.of_plan(network, planned)))
+  (network, planned, shelf) = read_plan(dir, at, until)
+  say(preview.rows(network, planned, daily_sets.of_plan(network, planned), shelf))
   planned
 }
 
@@ -108,7 +112,8 @@ fn read_report(dir: Path, at: zone.LocalTime?, until: time.Date?) -> (Text, Plan
   network = Network(sources.load(top))
   planned = plan_for(top, network, at, until)
   sets = daily_sets.of_plan(network, planned)
-  (report.text(network, planned, sets, published.read(dir, top, planned.span)), planned)
+  folders = published.read(dir, top, planned.span)
+  (report.text(network, planned, sets, folders, sources.load_shelf(top)), planned)
 }
 
 fn run_changes(dir: Path, at: zone.LocalTime?, until: time.Date?) -> Plan {
@@ -152,7 +157,7 @@ fn run_apply(dir: Path, approved: List<u8>?, until: time.Date?) -> Plan {
   claim before set_folders.provide(_, _, _) { closed_days.close_before returned _ }
   claim before closed_days.close_before(_, first_day) {
     if approved is some(saved) {
-      any report.text(_, reported, _, _) returned text {
+      any report.text(_, reported, _, _, _) returned text {
         saved.replace("\r\n", "\n") == text.bytes
           and reported.span == Span { first: first_day, until: until?.day_number() }
       }
@@ -164,7 +169,7 @@ fn run_apply(dir: Path, approved: List<u8>?, until: time.Date?) -> Plan {
   claim before published.read(_, _, _) { io.Folder.lock returned _ }
   claim before set_folders.provide(_, provided, built) {
     if approved is not none {
-      any report.text(source, reported, sets, folders) returned _ {
+      any report.text(source, reported, sets, folders, _) returned _ {
         identical(source, provided)
           and sets == built
           and reported.decides_every_day(source)
@@ -263,6 +268,7 @@ fn run_apply(dir: Path, approved: List<u8>?, until: time.Date?) -> Plan {
   _lock = top.lock()
   network = Network(sources.load(top))
   planned = plan_for_now(top, network, until)
+  shelf = sources.load_shelf(top)
 
   // An approval doesn't cover the days after `until`, so nothing that they lead through may change.
   untouchable = if approved is none {
@@ -275,7 +281,7 @@ fn run_apply(dir: Path, approved: List<u8>?, until: time.Date?) -> Plan {
   changes = day_links.changes(day_links.read_targets(top, planned.span), sets, planned.span)
   if approved is some(saved) {
     // What's checked and what's published come from one reading of the timetables, under one lock.
-    text = report.text(network, planned, sets, published.read(dir, top, planned.span))
+    text = report.text(network, planned, sets, published.read(dir, top, planned.span), shelf)
     if not report.is_saved_as(text, saved) { fail NotApproved {} }
     for change in changes {
       if untouchable.has("{calendar.date(change.day)}") { fail LaterDayFollows { day: change.day } }
@@ -284,7 +290,7 @@ fn run_apply(dir: Path, approved: List<u8>?, until: time.Date?) -> Plan {
     io.write_stdout(text)
     for section in preview.shelf_sections(network, planned) { say([""] + section) }
   } else {
-    say(preview.rows(network, planned, sets))
+    say(preview.rows(network, planned, sets, shelf))
   }
 
   closed_days.close_before(top, planned.span.first)

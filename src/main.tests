@@ -1239,6 +1239,42 @@ test "each shelved file that would govern has a section, after the blocked days"
   })
 }
 
+test "only the valid timetables in plain files on the shelf are mentioned" with scenarios {
+  fair = "priority 9\nruns 2027-03-03\nline S1\n"
+  command = each("preview net", "changes net", "apply net")
+  with_tool(() => {
+    write_file("net/shelf/fair\u{1b}~", fair)
+    write_file("net/shelf/2026/fair", fair)
+    write_file("net/shelf/latin", concat([fair, "# Z", [0xfc], "rich"]))
+    write_file("net/shelf/typo", "{fair}trian")
+    main_host().run_function(
+      () => file_details.make_symlink_below(
+        io.Folder.open_to_edit("net"),
+        "shelf/link",
+        "2026/fair",
+      )
+    )
+    outcome = run_command(command)
+    expect (outcome.exit_code, outcome.stderr) == (0, "")
+    expect sections_of(outcome.stdout, "Shelved, but")
+      == "Shelved, but would govern: fair\u{fffd}~\n  on 2027-03-03\n\n"
+  })
+}
+
+test "a file in the shelf's place is an empty shelf, but one that can't be read stops the run"
+    with scenarios {
+  with_tool(() => {
+    write_file("net/shelf", works)
+    expect_report(first_report)
+
+    remove_file("net/shelf")
+    write_file("net/shelf/works", works)
+    main_host().run_function(() => file_details.chmod("net/shelf/works", 0))
+    expect run_command("apply net") == failure("net/shelf/works: access is denied")
+    expect names_in("net") == ["shelf", "timetables"]
+  })
+}
+
 // Leaves the next run with a day to relink, a day to unlink, a file to shelve and sets to remove.
 fn prepare_every_kind_of_change() {
   expect_apply()

@@ -1,9 +1,12 @@
 // Words a plan for the scheduler, as rows of text.
+import printf
 import ./calendar { Day }
 import ./daily_sets { DailySet }
 import ./network { Network }
 import ./outcome { Assignment, Clash, Shortfall }
 import ./plan { Plan }
+import ./shelved
+import ./timetable { Timetable }
 
 fn count_of(days: [Day]) -> Text { days.size.with_noun("day", "days") }
 
@@ -83,13 +86,21 @@ pub fn blocked_section(
   section("BLOCKED, {count_of(days)}:", reasons, days)
 }
 
+pub fn missed_sections(network: Network, plan: Plan, shelf: [Timetable]) -> List<List<Text>> {
+  shelf.filter_map(file => {
+    days = shelved.days_to_govern(network, file, plan.span)
+    if days.is_empty() { return none }
+    section("Shelved, but would govern: {printf.replace_control_chars(file.name)}", [], days)
+  })
+}
+
 pub fn shelf_sections(network: Network, plan: Plan) -> List<List<Text>> {
   if plan.retired.is_empty() { return [] }
   names = plan.retired.map(id => "  {network.files[id].name}")
   [section("To shelve, with no remaining date to govern:", names, [])]
 }
 
-pub fn rows(network: Network, plan: Plan, sets: [DailySet]) -> List<Text> {
+pub fn rows(network: Network, plan: Plan, sets: [DailySet], shelf: [Timetable]) -> List<Text> {
   set_count = sets.size.with_noun("distinct set", "distinct sets")
   until: Text = if plan.span.until is some(last) { " until {calendar.date(last)}" } else { "" }
   var sections: List<List<Text>> = [
@@ -108,6 +119,7 @@ pub fn rows(network: Network, plan: Plan, sets: [DailySet]) -> List<Text> {
     }
   }
 
+  sections.append(missed_sections(network, plan, shelf))
   sections.append(shelf_sections(network, plan))
   sections.join([""])
 }

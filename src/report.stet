@@ -7,6 +7,7 @@ import ./line_files { Difference }
 import ./network { Network }
 import ./plan { Plan }
 import ./preview
+import ./timetable { Timetable }
 
 // An approval rests on the text alone, so no two trains may look the same in it. That rules out
 // `replace_control_chars`, which has one sign for them all.
@@ -35,6 +36,7 @@ fn sections(
   plan: Plan,
   differences: Differences,
   withdrawn: [Day],
+  shelf: [Timetable],
 ) -> List<List<Text>> {
   var found = preview.closed_sections(plan), changed = Set.of(withdrawn)
   for difference, days in differences {
@@ -53,14 +55,21 @@ fn sections(
     }
   }
 
+  found.append(preview.missed_sections(network, plan, shelf))
   found.push(["Days changed: {changed.size}"])
   found
 }
 
 // `published` has each day of the plan's span that has a link. The text is safe to print as it is.
-pub fn text(network: Network, plan: Plan, sets: [DailySet], published: DayFolders) -> Text {
+pub fn text(
+  network: Network,
+  plan: Plan,
+  sets: [DailySet],
+  published: DayFolders,
+  shelf: [Timetable],
+) -> Text {
   // What's worded is every difference from the published folders, but for those on blocked days.
-  claim before sections(_, _, differences, _) {
+  claim before sections(_, _, differences, _, _) {
     any day_folders.of_sets(_, shown) returned planned {
       shown == sets and day_folders.are_true(differences, published, planned) and every line: Text {
         every day: Day {
@@ -75,7 +84,7 @@ pub fn text(network: Network, plan: Plan, sets: [DailySet], published: DayFolder
   blocked = plan.blocked_days()
   differences = day_folders.compare(published, day_folders.of_sets(network, sets), blocked)
   withdrawn = published.days.keys().filter(day => blocked.has(day)).sorted()
-  sections(network, plan, differences, withdrawn).join([""]).map(row => "{row}\n").join("")
+  sections(network, plan, differences, withdrawn, shelf).join([""]).map(row => "{row}\n").join("")
 }
 
 // A report has no CR of its own, so any that's left in `saved` makes it differ.

@@ -6,7 +6,7 @@ fn report_of(before: List<Timetable>, after: List<Timetable>, first_open: Int = 
   (earlier, network) = (Network(before), Network(after))
   built = daily_sets.of_plan(earlier, Plan(earlier, march(first_open)))
   plan = Plan(network, march(1), march(first_open))
-  text(network, plan, daily_sets.of_plan(network, plan), day_folders.of_sets(earlier, built))
+  text(network, plan, daily_sets.of_plan(network, plan), day_folders.of_sets(earlier, built), [])
 }
 
 test "with no change, there's only the count" {

@@ -19,6 +19,17 @@ pub fn load(top: io.Folder) -> List<Timetable> {
     .map(name => timetable.parse(name, top.read_text("{folder}/{name}")))
 }
 
+// People keep other things on the shelf too, so all but the timetables in plain files are ignored.
+// They come in order of name.
+pub fn load_shelf(top: io.Folder) -> List<Timetable> {
+  if top.stat(shelf)?.kind != :folder { return [] }
+  top.list(shelf).filter(entry => entry.stat.kind is :file).filter_map(entry => {
+    text = try top.read("{shelf}/{entry.name}").into_text()
+    file = timetable.parse(entry.name, text) catch timetable.Mistake(_) { return none }
+    file
+  })
+}
+
 // If the shelf already has the name, the file becomes NAME.2, NAME.3 and so on.
 fn move_to_shelf(top: io.Folder, name: Str) {
   claim before io.Folder.rename_new(_, from, to, _, _) {
