@@ -1275,6 +1275,68 @@ test "a file in the shelf's place is an empty shelf, but one that can't be read 
   })
 }
 
+const holiday_report = """
+  S1: (none) -> regular.txt
+    + train 1 05:16 05:48 Bern - Thun
+    on 2127-03-01..2127-03-08
+    on 2127-03-10
+
+  S1: (none) -> holiday.txt
+    + train 7 08:16 08:48 Bern - Thun
+    on 2127-03-09
+
+  Days changed: 10
+
+  """
+
+const released_draft_report = """
+  S1: regular.txt -> draft.txt
+    - train 1 05:16 05:48 Bern - Thun
+    on 2127-03-08..2127-03-10 mon,sat
+
+  S1: holiday.txt -> draft.txt
+    - train 7 08:16 08:48 Bern - Thun
+    on 2127-03-09
+
+  Days changed: 3
+
+  """
+
+fn expect_approval(text: Str, options: Str, ending: Str) {
+  write_file("ok", text)
+  expect run_command("{apply_approved}{options}") == CommandResult { stdout: "{text}\n{ending}" }
+}
+
+test "a draft retires no file until its days are released" with scenarios {
+  holiday = "priority 10\nruns 2127-03-09\nline S1\ntrain 7 08:16 08:48 Bern - Thun\n"
+  to_shelve = "To shelve, with no remaining date to govern:\n"
+  with_ten_days(() => {
+    write_file("net/timetables/holiday.txt", holiday)
+    expect_approval(holiday_report, "", "Linked 10 days, and unlinked 0.\nShelved 0 files.\n")
+
+    for (name, head) in [
+      ("draft.txt", "priority 20\nruns 2127-03-08..2127-03-10"),
+      ("spare.txt", "priority -1\nruns 2127-03-04..2127-03-05"),
+      ("fair.txt", "priority -1\nruns 2127-03-06\nrequires old-bus.txt"),
+    ] {
+      write_file("net/timetables/{name}", "{head}\nline S1\n")
+    }
+
+    write_file("net/timetables/old-bus.txt", "priority 5\nruns 2020-08-01\nline EV1\n")
+    expect_approval(
+      "Days changed: 0\n",
+      " --until 2127-03-05",
+      "{to_shelve}  spare.txt\n\nLinked 0 days, and unlinked 0.\nShelved 1 file.\n",
+    )
+    expect_approval(
+      released_draft_report,
+      " --until 2127-03-10",
+      "{to_shelve}  fair.txt\n  holiday.txt\n  old-bus.txt\n\n"
+        + "Linked 3 days, and unlinked 0.\nShelved 3 files.\n",
+    )
+  })
+}
+
 // Leaves the next run with a day to relink, a day to unlink, a file to shelve and sets to remove.
 fn prepare_every_kind_of_change() {
   expect_apply()
