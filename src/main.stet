@@ -245,6 +245,17 @@ fn run_apply(dir: Path, approved: List<u8>?, until: time.Date?) -> Plan {
     }
   }
 
+  // No file is shelved if it has a day after `until` in its calendar.
+  claim before sources.shelve(_, shelved_from, chosen) {
+    every id in chosen.retired {
+      every day: Day {
+        if until is some(last) and day > last.day_number() {
+          not shelved_from.files[id].calendar.has(day)
+        }
+      }
+    }
+  }
+
   // The sets to keep are read from the links after those have changed.
   claim before day_links.linked_names(_) { day_links.apply returned _ }
   claim before set_folders.remove_unused(_, kept) {

@@ -1482,7 +1482,7 @@ fn Expected.apply(edit self, until: Int?) -> Int {
     }
   }
 
-  for name in model.retired(@files, first_remaining, @first_open) {
+  for name in model.retired(@files, first_remaining, @first_open, until) {
     file = @files.swap_remove(name) else panic("it's one of the files")
     earlier = @shelf.count((place, _) => place.starts_with("{name}"))
     @shelf[if earlier == 0 { "{name}" } else { "{name}.{earlier + 1}" }] = file

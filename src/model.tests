@@ -115,11 +115,17 @@ pub fn first_remaining(files: Files, now: Int) -> Int {
   }
 }
 
-// The days from `first_remaining` to just before `first_open` are closed, but not over.
-pub fn retired(files: Files, first_remaining: Int, first_open: Int) -> List<Int> {
+// The days from `first_remaining` to just before `first_open` are closed, but not over. Those, the
+// blocked days and the ones after `until` keep every file that has them, and what it requires.
+pub fn retired(
+  files: Files,
+  first_remaining: Int,
+  first_open: Int,
+  until: Int? = none,
+) -> List<Int> {
   var kept = Set<Int>()
   for day in first_remaining..=last_day {
-    if day >= first_open and governors(files, day) is some(found) {
+    if first_open <= day <= (until else day) and governors(files, day) is some(found) {
       kept.extend(found.values())
       continue
     }

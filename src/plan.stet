@@ -287,6 +287,19 @@ pub spec fn Plan.retires_safely(self, network: Network) -> Bool {
   }
 }
 
+pub spec fn runs_after(file: Timetable, span: Span) -> Bool {
+  any day: Day { span.ends_before(day) and file.calendar.has(day) }
+}
+
+// The file has a day after the span in its calendar, or one that has requires it.
+pub spec fn is_for_later(network: Network, id: Int, span: Span) -> Bool {
+  any other, file in network.files {
+    runs_after(file, span)
+      and (other == id
+        or any name in file.companions { network.find(name) is some(found) and found == id })
+  }
+}
+
 // Unless a day is blocked or closed early, every file that governs no remaining day is retired.
 pub spec fn Plan.retires_fully(self, network: Network) -> Bool {
   if @closed.size == 0 and is_clear(network, Span { first: @span.first }) {
@@ -310,6 +323,9 @@ pub fn Plan.new(
 
   claim result.retires_safely(network)
   claim result.retires_fully(network)
+
+  // The later days aren't released, so whatever outranks a file there may yet be dropped.
+  claim every id in result.retired { not is_for_later(network, id, result.span) }
 
   // A blocked day after `until` doesn't count.
   claim result.has_blocked_days() == not is_clear(network, result.span)

@@ -113,7 +113,7 @@ test "the plan matches a model, both before and after its files are retired" (wo
   expect second_plan.retired.is_empty()
 }
 
-test "a plan up to a date has just those days, and retires the same files" (
+test "a plan up to a date has just those days, and keeps the files for later ones" (
   world: World,
   until: SmallDay,
 ) {
@@ -125,7 +125,7 @@ test "a plan up to a date has just those days, and retires the same files" (
   }
 
   expect plan.groups.all((_, days) => days.max() is some(last) and last <= march(until))
-  expect plan.retired.map(id => Int(id)) == model.retired(files, 1, 1)
+  expect plan.retired.map(id => Int(id)) == model.retired(files, 1, 1, until)
 }
 
 test "the end of a day matches a model, at each train's arrival" (world: World, today: SmallDay) {
