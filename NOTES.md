@@ -20,6 +20,7 @@
 12. With `--until DATE`, each open day up to DATE gets just the lines and trains that it would get without it.
 13. No link after DATE is made, changed or removed. Such a day may be out of date, so rules 1, 2 and 6 hold for it as of the run that last published it.
 14. No shelved file that would govern a day of the run goes unmentioned in the preview or the report.
+15. With `--until`, no file with a later day in its calendar is shelved, and nor is a file that it requires.
 
 ## Other rules
 - Timetables are in the format that README.md defines. A departure written as 00:30 is early on its own date, and one for the night after is written 24:30, as in GTFS.
@@ -33,7 +34,8 @@
 - Each shelved file is compared with timetables/ alone. A tie doesn't count, and nor do companions, other shelved files or whether the day is blocked. Its section is part of the report, so an approval lapses if that changes.
 - On the shelf, anything but a valid timetable in a plain file is ignored, and no name is skipped, not even one that ends with `~`. A shelf that isn't a real folder counts as empty.
 - Without `--until`, days are linked to the end of the last calendar, however far ahead that is.
-- `--until` doesn't affect which files are read or shelved. So a mistake in a draft for later days stops the run, and a file that such a draft outranks on all of its remaining dates is shelved, even while later days still show its trains.
+- `--until` doesn't affect which files are read, so a mistake in a draft for later days stops the run.
+- A file that's kept only because one with a later day requires it doesn't keep its own companions.
 - With `--until`, the preview and the report still list the days that were closed before they were over.
 - A clock that jumps ahead is trusted, so `apply` shelves the files that seem to have expired. Move them back before correcting first-open-day, or the next run unlinks their days.
 - Past days' folders aren't a protected archive. Sets share their read-only files by hard links, so forcing an edit into one can change past days too, and only remaining days are rebuilt.

@@ -48,6 +48,53 @@ pub fn Calendar.has(self, day: Day) -> Bool {
   @runs.any(period => period.has(day)) and not @exceptions.any(period => period.has(day))
 }
 
+fn Calendar.has_in_week(self, start: Int, after: Day) -> Bool {
+  claim result == any day: Day { start <= day < start + 7 and day > after and @has(day) }
+
+  for number in start..start + 7 {
+    if Day.of(number) is some(day) and day > after and @has(day) { return true }
+  }
+
+  false
+}
+
+spec fn Calendar.has_in_a_first_week(self, after: Day) -> Bool {
+  any day: Day {
+    day > after
+      and @has(day)
+      and (day <= after + 7
+        or any period in @runs { period.first <= day < period.first + 7 }
+        or any period in @exceptions { period.last < day <= period.last + 7 })
+  }
+}
+
+// Going back a week at a time, a calendar only loses the day at the edge of a period.
+proof fn goes_back_to_a_first_week(calendar: Calendar, after: Day, day: Day) {
+  claim if day > after and calendar.has(day) { calendar.has_in_a_first_week(after) }
+  decreases day - after
+
+  if day > after + 7 {
+    goes_back_to_a_first_week(calendar, after, day - 7)
+    prove date(day - 7).weekday() == date(day).weekday()
+  }
+}
+
+// Weekdays repeat, so it's enough to try a week wherever days may begin. A calendar may go on for
+// thousands of years, with or without a day in them.
+pub fn Calendar.has_day_after(self, after: Day) -> Bool {
+  claim result == any day: Day { day > after and @has(day) }
+
+  prove every day: Day {
+    if day > after and @has(day) { @has_in_a_first_week(after) }
+  } by {
+    goes_back_to_a_first_week(self, after, day)
+  }
+
+  @has_in_week(after + 1, after)
+    or @runs.any(period => @has_in_week(period.first, after))
+    or @exceptions.any(period => @has_in_week(period.last + 1, after))
+}
+
 pub fn Span.ends_before(self, day: Day) -> Bool { @until is some(last) and last < day }
 
 pub fn Span.has(self, day: Day) -> Bool {

@@ -30,6 +30,35 @@ test "an exception wins over every period" {
   expect days_in_march(calendar) == [1, 4]
 }
 
+test "a later day is found, or found lacking, however far the periods go" {
+  (runs, exceptions, expected) = each(
+    ("2027-03-01..2027-03-05", "", false),
+    ("2027-03-01..2027-03-06", "", true),
+    ("2027-03-01..2027-03-07 mon-fri", "", false),
+    ("2027-03-01..9999-12-31 fri", "", true),
+    ("9999-12-31", "", true),
+    ("2027-03-01..9999-12-31", "2027-03-06..9999-12-31", false),
+    ("2027-03-01..9999-12-31", "2027-03-06..9999-12-30", true),
+    (
+      "2027-03-01..9999-12-31 sat,sun",
+      "2027-03-01..9999-12-31 sat;2027-03-01..9999-12-31 sun",
+      false,
+    ),
+    (
+      "2027-03-01..9999-12-31 sat,sun",
+      "2027-03-01..9999-12-31 sat;2027-03-01..5000-01-01 sun",
+      true,
+    ),
+  )
+  calendar = Calendar {
+    runs: [parse_period(runs)],
+    exceptions: exceptions.split(';').filter(text => text != "").map(text => parse_period(text)),
+  }
+
+  expect calendar.has_day_after(day_of("2027-03-05")) == expected
+  expect not calendar.has_day_after(day_of("9999-12-31"))
+}
+
 test "mistakes in a period are refused" {
   expect parse_period(
     each("", "2027-02-29", "1.3.2027", "2027-03-01..", "..2027-03-01")

@@ -154,6 +154,24 @@ fn limit_to(span: Span, groups: Groups) -> Groups {
   limited
 }
 
+spec fn is_or_requires(network: Network, id: Int, other: Int) -> Bool {
+  0 <= id < network.files.size
+    and (id == other or any name in network.files[id].companions {
+      network.find(name) is some(found) and found == other
+    })
+}
+
+fn with_companions(network: Network, ids: [FileId]) -> List<FileId> {
+  proved require every id in ids { id < network.files.size }
+  claim every other: FileId {
+    result.has(other) == any id in ids { is_or_requires(network, id, other) }
+  }
+
+  companions =
+    ids.flat_map(id => network.files[id].companions.filter_map(name => network.find(name)))
+  ids + companions
+}
+
 // Whoever mends a blocked day may need any file that has it in its calendar, or their companions.
 fn involved_files(network: Network, days: [Day]) -> List<FileId> {
   claim every id, file in network.files {
@@ -165,9 +183,25 @@ fn involved_files(network: Network, days: [Day]) -> List<FileId> {
   claim if days.size == 0 { result.size == 0 }
 
   running = network.ids().filter(id => days.any(day => network.files[id].calendar.has(day)))
-  companions =
-    running.flat_map(id => network.files[id].companions.filter_map(name => network.find(name)))
-  running + companions
+  with_companions(network, running)
+}
+
+// The file has a day after the span in its calendar, or is required by one that has.
+spec fn is_for_later(network: Network, id: Int, span: Span) -> Bool {
+  any other, file in network.files {
+    is_or_requires(network, other, id)
+      and any day: Day { span.ends_before(day) and file.calendar.has(day) }
+  }
+}
+
+fn later_files(network: Network, span: Span) -> List<FileId> {
+  claim every id: FileId { result.has(id) == is_for_later(network, id, span) }
+
+  last = span.until else return []
+  with_companions(
+    network,
+    network.ids().filter(id => network.files[id].calendar.has_day_after(last)),
+  )
 }
 
 spec fn is_unused(network: Network, id: FileId, decided: Outcome, days: [Day]) -> Bool {
@@ -287,23 +321,13 @@ pub spec fn Plan.retires_safely(self, network: Network) -> Bool {
   }
 }
 
-pub spec fn runs_after(file: Timetable, span: Span) -> Bool {
-  any day: Day { span.ends_before(day) and file.calendar.has(day) }
-}
-
-// The file has a day after the span in its calendar, or one that has requires it.
-pub spec fn is_for_later(network: Network, id: Int, span: Span) -> Bool {
-  any other, file in network.files {
-    runs_after(file, span)
-      and (other == id
-        or any name in file.companions { network.find(name) is some(found) and found == id })
-  }
-}
-
-// Unless a day is blocked or closed early, every file that governs no remaining day is retired.
+// Unless a day is blocked or closed early, every file that governs no remaining day is retired, but
+// for those that are kept for later days.
 pub spec fn Plan.retires_fully(self, network: Network) -> Bool {
   if @closed.size == 0 and is_clear(network, Span { first: @span.first }) {
-    every id in 0..network.files.size { @retired.has(id) or governs_from(network, id, @span.first) }
+    every id in 0..network.files.size {
+      @retired.has(id) or governs_from(network, id, @span.first) or is_for_later(network, id, @span)
+    }
   }
 }
 
@@ -336,8 +360,9 @@ pub fn Plan.new(
 
   // The days after `until` are decided too, since their files mustn't be retired.
   groups = group_days(network, first_day)
-  still_running = Set.of(involved_files(network, closed))
-  retired = unneeded_files(network, groups).filter(id => not still_running.has(id))
+  span = Span { first: first_day, until }
+  kept = Set.of(involved_files(network, closed) + later_files(network, span))
+  retired = unneeded_files(network, groups).filter(id => not kept.has(id))
   prove every id in retired {
     every day: Day {
       every line: Text { day < first_day or not network.leads(id, line, day) }
@@ -354,7 +379,6 @@ pub fn Plan.new(
     needed_governs(network, groups, first_day, id)
   }
 
-  span = Span { first: first_day, until }
   limited = limit_to(span, groups)
   proof right_groups_share(network, limited, span)
   proof clear_if_all_governed(network, limited, span)
