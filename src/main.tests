@@ -1337,6 +1337,26 @@ test "a draft retires no file until its days are released" with scenarios {
   })
 }
 
+test "a month is previewed of calendars that run until further notice" with scenarios {
+  expected = """
+    From operating day 2127-03-01 until 2127-03-31: 1 distinct set
+
+    Set 0163ce4df394690a, 31 days:
+      regular.txt: S1
+      on 2127-03-01..2127-03-31
+
+    """
+  with_ten_days(() => {
+    write_file("net/timetables/regular.txt", ten_days.replace("2127-03-10", "9999-12-31"))
+    write_file(
+      "net/timetables/spare.txt",
+      "priority -1\nruns 2127-03-01..9999-12-31 sun\nline S1\n",
+    )
+    expect run_command("preview net --at 2127-03-01T12:00 --until 2127-03-31")
+      == CommandResult { stdout: expected }
+  })
+}
+
 // Leaves the next run with a day to relink, a day to unlink, a file to shelve and sets to remove.
 fn prepare_every_kind_of_change() {
   expect_apply()
