@@ -351,6 +351,9 @@ pub fn Plan.new(
   // The later days aren't released, so whatever outranks a file there may yet be dropped.
   claim every id in result.retired { not is_for_later(network, id, result.span) }
 
+  // No day after `until` is decided, since the calendars may go on for thousands of years.
+  claim before outcome.decide(_, day) { day <= (until else day) }
+
   // A blocked day after `until` doesn't count.
   claim result.has_blocked_days() == not is_clear(network, result.span)
 
