@@ -51,7 +51,7 @@ If the saved report isn't exactly what `changes` would print now, even just beca
 
 With `--until`, `preview`, `changes` and `apply` deal only with the open days up to and including that operating day, night trains and all. Only those days are shown and counted, and the exit code is 1 only if one of them is blocked. A later day keeps the link that it has, even if that's out of date, and gets none if it has none. A file stays if it has a later day in its calendar, even one on which it's outranked, and so do the files that it requires. The others are shelved as usual.
 
-The date isn't remembered, and may be beyond every calendar. If it's before the first open day, the run changes nothing and exits with 2.
+The run takes about as long however far the calendars go on, so you can end one on 9999-12-31 for "until further notice". The date isn't remembered, and may be beyond every calendar. If it's before the first open day, the run changes nothing and exits with 2.
 
 ## A timetable file
 
@@ -87,9 +87,9 @@ A day is *open* if it isn't over and no earlier run has closed it. Proved, for a
 - **Night trains.** A day is over once it's 05:00 the next morning and all of its trains are due to have arrived, and not before. That counts every `train` row now in the day's timetable files, but not a train that's only left in its published folder. An arrival that's written earlier than its departure counts as after midnight.
 - **Sharing.** Of the days that one run publishes, two have the same set exactly if the same files govern their lines.
 - **Links.** If `apply` ends without an error, each open day up to any `--until` is linked to its set, or has no link if it's blocked or no line runs. It makes or removes no other dated link.
-- **Up to a date.** With `--until`, `apply` chooses each day's files by the same rules as without it. It makes, changes or removes no later link, and doesn't count a later day as blocked. If the date is before the first open day, nothing is changed.
+- **Up to a date.** With `--until`, `apply` chooses each day's files by the same rules as without it. It makes, changes or removes no later link, and doesn't decide a later day, or count one as blocked. If the date is before the first open day, nothing is changed.
 - **Past days.** No link is changed for a day that's over, or that's before the date in first-open-day. That date never goes back, and is saved before any link or timetable is touched.
-- **The shelf.** No file that's moved governs, or ties for, any line on a day that isn't over, even after `--until`. None has a day after `--until` in its calendar, or is required by a file that has. If `apply` ends without an error, it has moved every other file that governs no open day. Some may stay while a day is blocked (even after `--until`), or was closed before it was over. Shelving doesn't delete or replace a file.
+- **The shelf.** No file that's moved governs, or ties for, any line on a day that isn't over, even after `--until`. None has a day after `--until` in its calendar, or is required by a file that has. If `apply` ends without an error, it has moved every other file that governs no open day. Some may stay while a day is blocked, or was closed before it was over. Shelving doesn't delete or replace a file.
 - **Missed files.** The days that are found for a shelved file are exactly the open ones, up to any `--until`, on which it would outrank every timetable for one of its lines. Reading the shelf and printing those days are only tested.
 - **Order.** `apply` has built each set, or found it intact, before it changes a link. It finishes the links before it shelves, or removes unused sets. Building and removing sets changes nothing outside sets/. `preview` and `changes` only read.
 - **Differences.** Blocked days aside, a line is found changed on exactly the days when its published file differs from its planned one. Taking away the trains that go and adding those that come gives just the new trains, repeats included, and no train both goes and comes.

@@ -1,4 +1,4 @@
-// Decides all the remaining days, groups those that are the same, and finds the files to retire.
+// Decides the days of a span, groups those that are the same, and finds the files to retire.
 import zone
 import ./calendar { Day, Span }
 import ./network { FileId, Network }
@@ -47,18 +47,18 @@ pub fn first_remaining_day(files: [Timetable], now: zone.LocalTime) -> Day {
   if is_under_way(files, yesterday, minute) { yesterday } else { day }
 }
 
-// Returns the days from `first` to the end of the last calendar.
-fn remaining_days(files: [Timetable], first: Day) -> List<Day> {
-  claim every day in result { day >= first }
+// Returns the days of the span, up to the end of the last calendar.
+fn remaining_days(files: [Timetable], span: Span) -> List<Day> {
+  claim every day in result { span.has(day) }
   claim every day: Day {
     every file in files {
-      if day >= first and file.calendar.has(day) { result.has(day) }
+      if span.has(day) and file.calendar.has(day) { result.has(day) }
     }
   }
 
   last = files.flat_map(file => file.calendar.runs.map(period => period.last)).max() else return []
   var days = List<Day>()
-  for day in first..=last { days.push(day) }
+  for day in span.first..=min(last, span.until else last) { days.push(day) }
   days
 }
 
@@ -114,12 +114,12 @@ proof fn right_groups_share(network: Network, groups: Groups, span: Span) {
   }
 }
 
-fn group_days(network: Network, first: Day) -> Groups {
-  claim has_every_day(network, result, Span { first })
-  claim is_right(network, result, Span { first })
+fn group_days(network: Network, span: Span) -> Groups {
+  claim has_every_day(network, result, span)
+  claim is_right(network, result, span)
   claim every _, days in result { days.size > 0 }
 
-  remaining = remaining_days(network.files, first)
+  remaining = remaining_days(network.files, span)
   var groups: Groups = Map()
   for at, day in remaining {
     invariant every done in remaining[..at] {
@@ -130,28 +130,6 @@ fn group_days(network: Network, first: Day) -> Groups {
   }
 
   groups
-}
-
-fn limit_to(span: Span, groups: Groups) -> Groups {
-  claim every decided, inside in result {
-    groups.get(decided) is some(days)
-      and inside.size > 0
-      and every day in inside { span.has(day) and days.has(day) }
-  }
-
-  claim every decided, days in groups {
-    every day in days {
-      if span.has(day) { result.get(decided) is some(inside) and inside.has(day) }
-    }
-  }
-
-  var limited: Groups = Map()
-  for decided, days in groups {
-    inside = days.filter(day => span.has(day))
-    if not inside.is_empty() { limited[decided] = inside }
-  }
-
-  limited
 }
 
 spec fn is_or_requires(network: Network, id: Int, other: Int) -> Bool {
@@ -255,26 +233,26 @@ fn unneeded_files(network: Network, groups: Groups) -> List<FileId> {
 proof fn unused_never_leads(
   network: Network,
   groups: Groups,
-  first: Day,
+  span: Span,
   id: FileId,
   line: Text,
   day: Day,
 ) {
-  require has_every_day(network, groups, Span { first }), is_right(network, groups, Span { first })
+  require has_every_day(network, groups, span), is_right(network, groups, span)
   require every decided, days in groups { is_unused(network, id, decided, days) }
-  claim day < first or not network.leads(id, line, day)
+  claim not span.has(day) or not network.leads(id, line, day)
 }
 
-spec fn governs_from(network: Network, id: Int, first: Day) -> Bool {
+spec fn governs_in(network: Network, id: Int, span: Span) -> Bool {
   any day: Day {
-    any line: Text { day >= first and network.governs(id, line, day) }
+    any line: Text { span.has(day) and network.governs(id, line, day) }
   }
 }
 
-proof fn needed_governs(network: Network, groups: Groups, first: Day, id: Int) {
-  require is_right(network, groups, Span { first }), every _, days in groups { days.size > 0 }
+proof fn needed_governs(network: Network, groups: Groups, span: Span, id: Int) {
+  require is_right(network, groups, span), every _, days in groups { days.size > 0 }
   claim every decided, _ in groups {
-    if decided is :governed(_) and may_need(decided, id) { governs_from(network, id, first) }
+    if decided is :governed(_) and may_need(decided, id) { governs_in(network, id, span) }
   }
 }
 
@@ -321,12 +299,12 @@ pub spec fn Plan.retires_safely(self, network: Network) -> Bool {
   }
 }
 
-// Unless a day is blocked or closed early, every file that governs no remaining day is retired, but
-// for those that are kept for later days.
+// Unless a day is blocked or closed early, every file that governs no day of the span is retired,
+// but for those that are kept for later days.
 pub spec fn Plan.retires_fully(self, network: Network) -> Bool {
-  if @closed.size == 0 and is_clear(network, Span { first: @span.first }) {
+  if @closed.size == 0 and is_clear(network, @span) {
     every id in 0..network.files.size {
-      @retired.has(id) or governs_from(network, id, @span.first) or is_for_later(network, id, @span)
+      @retired.has(id) or governs_in(network, id, @span) or is_for_later(network, id, @span)
     }
   }
 }
@@ -361,31 +339,29 @@ pub fn Plan.new(
   var closed = List<Day>()
   for day in first_remaining..first_day { closed.push(day) }
 
-  // The days after `until` are decided too, since their files mustn't be retired.
-  groups = group_days(network, first_day)
   span = Span { first: first_day, until }
+  groups = group_days(network, span)
   kept = Set.of(involved_files(network, closed) + later_files(network, span))
   retired = unneeded_files(network, groups).filter(id => not kept.has(id))
   prove every id in retired {
     every day: Day {
-      every line: Text { day < first_day or not network.leads(id, line, day) }
+      every line: Text { not span.has(day) or not network.leads(id, line, day) }
     }
   } by {
-    unused_never_leads(network, groups, first_day, id, line, day)
+    unused_never_leads(network, groups, span, id, line, day)
   }
 
   prove every id in 0..network.files.size {
     every decided, _ in groups {
-      if decided is :governed(_) and may_need(decided, id) { governs_from(network, id, first_day) }
+      if decided is :governed(_) and may_need(decided, id) { governs_in(network, id, span) }
     }
   } by {
-    needed_governs(network, groups, first_day, id)
+    needed_governs(network, groups, span, id)
   }
 
-  limited = limit_to(span, groups)
-  proof right_groups_share(network, limited, span)
-  proof clear_if_all_governed(network, limited, span)
-  Plan { span, closed, groups: limited, retired }
+  proof right_groups_share(network, groups, span)
+  proof clear_if_all_governed(network, groups, span)
+  Plan { span, closed, groups, retired }
 }
 
 pub fn Plan.has_blocked_days(self) -> Bool {

@@ -34,10 +34,10 @@ test "days with the same governing files are grouped, whatever is outranked on t
     sample("works", 20, "S1", 3, 3),
     sample("extra", 0, "S1", 7, 7),
   ])
-  groups = group_days(network, march(2))
+  groups = group_days(network, Span { first: march(2) })
   expect groups.map((_, days) => days.map(day => day - march(0))) == [[2, 4, 5], [3], [6], [7]]
-  expect group_days(network, march(8)).is_empty()
-  expect group_days(Network([]), march(1)).is_empty()
+  expect group_days(network, Span { first: march(8) }).is_empty()
+  expect group_days(Network([]), Span { first: march(1) }).is_empty()
 }
 
 fn retired_names(files: List<Timetable>, first: Int) -> List<Text> {
