@@ -1357,6 +1357,57 @@ test "a month is previewed of calendars that run until further notice" with scen
   })
 }
 
+// Does what `ln -sfn` would, at a path below net/.
+fn link_by_hand(path: Str, target: Str) {
+  main_host().run_function(() => {
+    io.remove_tree(system.any_path("net/{path}"))
+    file_details.make_symlink(system.any_path(target), system.any_path("net/{path}"))
+  })
+}
+
+// What a reader finds for S1, wherever the day's link leads.
+fn s1_on(date: Str) -> Text? {
+  main_host().run_function(() => {
+    text = io.read_text(system.any_path("net/days/{date}/S1.txt")) catch e {
+      if e.reason is :missing | :not_folder | :invalid { return none }
+      fail e
+    }
+
+    text
+  })
+}
+
+fn would_follow(follower: Str, followed: Str) -> Text {
+  "{follower} leads through the link of {followed} and would change with it, so nothing was changed"
+}
+
+test "no apply changes or removes a link that a past day leads through" with scenarios {
+  edited =
+    each(ten_days.replace("05:16", "05:17"), ten_days.replace("line", "except 2127-03-02\nline"))
+  command = each(apply_approved, "apply net")
+  with_ten_days(() => {
+    expect_apply()
+    link_by_hand("days/2027-01-03", "2127-03-02")
+    write_file("net/timetables/regular.txt", edited)
+    approve()
+    before = snapshot()
+    expect run_command(command) == failure(would_follow("2027-01-03", "2127-03-02"))
+    expect snapshot() == before
+    expect s1_on("2027-01-03")?.contains("05:16") == true
+  })
+}
+
+test "a later link isn't in the way just because its path has a date in it" with scenarios {
+  with_tool(() => {
+    expect_apply()
+    write_file("net/manual/2027-03-01/S1.txt", "by hand")
+    link_by_hand("days/2027-03-03", "../manual/2027-03-01")
+    write_file("net/timetables/regular", regular.replace("06:08", "06:09"))
+    expect_approved_apply(" --until 2027-03-02")
+    expect s1_on("2027-03-03") == "by hand"
+  })
+}
+
 // Leaves the next run with a day to relink, a day to unlink, a file to shelve and sets to remove.
 fn prepare_every_kind_of_change() {
   expect_apply()
