@@ -8,6 +8,7 @@ import server/scenarios {
 }
 import ./model { Files, SmallFile, SmallNumber }
 import ./samples { march }
+import ./tangles { Service, Services, Tangle, TangledDay, date_of }
 
 const regular = """
   priority 0
@@ -1746,5 +1747,66 @@ test "the shelved files that are mentioned match the model, whatever is on the s
     }
 
     run_round(edit expected, edits, is_approved, :no_time, until.map(day => Int(day)))
+  })
+}
+
+fn write_services(services: Services) {
+  for service in Service.all {
+    path = "net/timetables/{service.name}"
+    if tangles.timetable_of(service, services) is some(text) {
+      write_file(path, text)
+    } else if read_file(path) is not none {
+      remove_file(path)
+    }
+  }
+}
+
+const tangled_days: List<TangledDay> = [1, 2, 3, 4, 5, 6]
+
+// Publishes the old services, makes the links and writes the new services. `scene` gets the path
+// of each day's old set.
+fn with_tangle(tangle: Tangle, scene: fn([Text])) {
+  files = [("net/timetables/.keep", ""), ("net/manual/days/2027-03-03/S1.txt", "by hand")]
+  scenarios.run(main, autostart: false, files: files.map(x => (x.0, x.1.bytes)), () => {
+    write_services(tangle.before)
+    expect_apply()
+    sets: List<Text> =
+      tangled_days.map(day => (link_of(day) else "../sets/none").replace("../", ""))
+    for spot, target in tangle.links() { link_by_hand(spot.path(), target.text(spot.path(), sets)) }
+    write_services(tangle.after)
+    scene(sets)
+  })
+}
+
+fn s1_by_day() -> List<Text?> { tangled_days.map(day => s1_on(date_of(day))) }
+
+test "past and later days keep their trains, and only a link that they pass stops apply" (
+  tangle: Tangle,
+  is_approved: Bool,
+  has_until: Bool,
+) with scenarios {
+  set_time_limit(120s)
+  (first, last) = (3, if has_until { 4 } else { 6 })
+  options = if has_until { " --until 2027-03-04" } else { "" }
+  spared = tangled_days.filter(day => day < first or day > last)
+  refusals = spared.flat_map(day => {
+    tangle.days_passed(day)
+      .filter(other => first <= other <= last and tangle.is_relinked(other))
+      .map(other => failure(would_follow(date_of(day), date_of(other))))
+  })
+
+  with_tangle(tangle, _ => {
+    move_clock(48h)
+    approve(options)
+    (trains, before) = (s1_by_day(), snapshot())
+    outcome = run_command("{if is_approved { apply_approved } else { "apply net" }}{options}")
+    if refusals.is_empty() {
+      expect (outcome.exit_code, outcome.stderr) == (0, "")
+    } else {
+      expect refusals.has(outcome)
+      expect snapshot() == before
+    }
+
+    for day in spared { expect s1_on(date_of(day)) == trains[day - 1] }
   })
 }
