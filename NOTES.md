@@ -1,8 +1,6 @@
 # Notes
 
 ## Open questions about the spec
-- **May `apply --approved --until` repair a set that later days share?** It doesn't, since the report leaves those days out, and rule 10 excepts only past days. They keep the set as it was edited or deleted by hand, and the days up to DATE get a whole one under another name. A plain `apply --until` repairs it in place, for the later days too.
-- **What if a later day's link was made by hand to lead through an earlier day's,** as `2027-03-09 -> 2027-03-01` does? If the earlier link would change, `apply --approved --until` changes nothing and exits with 2, again for rule 10. A plain `apply --until` goes ahead.
 - **What if a file on the shelf can't be read,** as when permission is denied? It may be a timetable that would govern, so for rule 14 the run stops with 2 before it changes anything.
 
 ## Rules that must always hold
@@ -21,6 +19,7 @@
 13. No link after DATE is made, changed or removed. Such a day may be out of date, so rules 1, 2 and 6 hold for it as of the run that last published it.
 14. No shelved file that would govern a day of the run goes unmentioned in the preview or the report.
 15. With `--until`, no file with a later day in its calendar is shelved, and nor is a file that it requires.
+16. No `apply` changes the trains of a past day or one after `--until`, except by repairing a set as below. This holds as far as README.md says that links are followed.
 
 ## Other rules
 - Timetables are in the format that README.md defines. A departure written as 00:30 is early on its own date, and one for the night after is written 24:30, as in GTFS.
@@ -48,7 +47,7 @@
 - If the shelf already has a name, the file is shelved as NAME.2, NAME.3 and so on.
 - Just before shelving, `apply` reads the timetables again. If they've changed, it shelves nothing and exits with 2.
 - A remaining day's set that was changed by hand, or replaced by a file or a link, is rebuilt. The new folder takes its place in one step. On a disk that can't swap two folders, such as NFS, its days have no folder for a moment, or until the next run if that's interrupted.
-- A set is deleted once no link in days/ leads to it. Past links are never deleted, so remove them by hand to free their sets.
+- A set is deleted once no link in days/ leads to it, whether straight or through other links. Past links are never deleted, so remove them by hand to free their sets.
 - A real file or folder in the place of a remaining day's link stops `apply` before it changes anything, and stops `changes` too. One after `--until` is ignored.
 - If the output can't be written, as when its reader has gone, the run says so and exits with 2. `apply` has then changed nothing if it couldn't write the preview or the report, and has finished if only its last rows were lost.
 - A second run on the same folder waits for a running `apply`, even one that's waiting for its output to be read. An unread `preview` or `changes` holds up nobody.
@@ -56,6 +55,7 @@
 - In the report, a line's file differs if any byte does. So trains that were only reordered, or a comment that was added by hand, give a section with no train rows.
 - A published line's file is a plain file with the name that `apply` would give it, such as `S1.txt`. So `s1.txt`, `notes.txt`, a folder and a link are ignored. Its trains are the rows whose first word is `train`.
 - A link that was made by hand counts by where it leads. A set is a real folder in sets/ with a set's name, so a link to any other folder, or one that leaves DIR on its way, gives its day an empty one in the report.
-- To find what a day after `--until` leads through, only the links in days/ are followed. So a set that it reaches only by a hand-made link elsewhere may be repaired or deleted.
+- `apply --approved --until` doesn't repair a set that later days share. They keep it as it was edited or deleted by hand, and the days up to DATE get a whole one under another name. A plain `apply --until` repairs it in place, for the later days too. Either may repair a set that past days share.
+- To make an open day's first link counts as changing it, so `apply` also refuses if a past or later day's link waits there for it. `preview` and `changes` don't look for such links.
 - An approval covers the report alone. Files are shelved as usual, though the report doesn't list them.
 - If `apply --approved` is interrupted after it has changed some days, the approved report no longer fits. The rest needs a new report, or a plain `apply`.

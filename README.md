@@ -53,6 +53,15 @@ With `--until`, `preview`, `changes` and `apply` deal only with the open days up
 
 The run takes about as long however far the calendars go on, so you can end one on 9999-12-31 for "until further notice". The date isn't remembered, and may be beyond every calendar. If it's before the first open day, the run changes nothing and exits with 2.
 
+## Links that you make by hand
+
+A past day, or one after `--until`, may have been linked by hand so that it leads through another day's link, as `2027-01-03 -> 2027-03-02` does. If `apply` would make, change or remove that link, it changes nothing, names both days and exits with 2, with or without `--approved`. Point the first day straight at its set, and run it again.
+
+To find this, a day's link is followed through any links inside the folder, up to the 40 that Linux follows. It may be absolute, or go up with `..` and come back, so long as it spells the folder's real path, which `pwd -P` prints there. These aren't followed, so a day that depends on one can still change or lose its set:
+- A path that goes anywhere else outside the folder, such as through a link to the folder or to one above it.
+- A path through a folder that you may not search.
+- Links inside a day's folder, or in a subfolder of days/.
+
 ## A timetable file
 
     # Track renewal beyond Münsingen
@@ -95,7 +104,7 @@ A day is *open* if it isn't over and no earlier run has closed it. Proved, for a
 - **Differences.** Blocked days aside, a line is found changed on exactly the days when its published file differs from its planned one. Taking away the trains that go and adding those that come gives just the new trains, repeats included, and no train both goes and comes.
 - **Approval.** With `--approved`, nothing is changed unless the saved text is the report. That report is made from the very timetables and sets that are then built, and from folders that were read after the lock was taken. An approval doesn't cover shelving, or stray files in a day's folder, which `apply` deletes without listing them.
 
-For a past day, or one after `--until`, it's only proved that the link stays, and not that the trains behind it do. They can change if a shared set is repaired. If the link was made by hand to lead through another link, they can change or vanish, even with `--approved`. REVIEWS.md has the cases.
+For a past day, or one after `--until`, it's proved that its link stays, and so does any other day's link that it was found to lead through. Following the links is only tested. Its trains can still change if a shared set is repaired, as NOTES.md says.
 
 The proofs start from what was read, and stop at the calls that make a link, remove one or move a file. They suppose that nobody else changes the folder meanwhile. Only tested:
 - That `--until`, `--approved` and `--at` are passed on from the command line, and that `preview` and `changes` deal with the same days as `apply`.
@@ -104,7 +113,7 @@ The proofs start from what was read, and stop at the calls that make a link, rem
 - Which files a blocked or closed day keeps beyond those that have it in their calendars, and that shelving changes no open day's files.
 - The rest of the report: reading the published folders, working out the planned ones, finding a file's source and trains, and the wording and order of the rows. The whole report is compared with a model in the history below, where no day may be reported as changed straight after an `apply`.
 - That an approved `apply` publishes nothing else if a timetable is edited at any point of its run, or if another `apply` runs at the same time.
-- That the days after `--until` keep their sets, and that an approved `apply` doesn't change their trains by repairing a set or changing a link in days/ that they lead through.
+- That past days and those after `--until` keep their sets and trains, and that `apply` refuses just when it has to. Both are compared with a model, on generated tangles of links. That an approved `apply` repairs no set for a later day.
 - The preview's text, the exit code, and what happens if the output fails or isn't read.
 - What's on the disk afterward. It's compared with a model after each run of a generated history, in which files are edited, the clock moves on or back, and runs stop at different dates. Those files have weekdays, exceptions, two companions and night trains.
 - Kills, power cuts, disk errors and two runs at once: each day has its whole old folder or its whole new one, though an interrupted run may leave some days old and some new. NOTES.md has an exception for disks such as NFS.

@@ -3,6 +3,7 @@ import file_details
 import io
 import ./calendar { Day, Span }
 import ./daily_sets { DailySet }
+import ./routes
 import ./set_folders
 
 pub const folder = "days"
@@ -13,10 +14,6 @@ pub data Change { day: Day, target: Text? }
 
 pub data NotALink { path: Text }
 
-fn target_of(top: io.Folder, path: Str) -> Text {
-  file_details.link_target_in(top, path).utf8_lossy()
-}
-
 // Returns each link's target. A file or a folder in the place of a link in the span is
 // somebody's own work, so it's refused and never replaced.
 pub fn read_targets(top: io.Folder, span: Span) -> Map<Day, Text> {
@@ -26,7 +23,7 @@ pub fn read_targets(top: io.Folder, span: Span) -> Map<Day, Text> {
     day = calendar.parse_day(entry.name) else continue
     path = "{folder}/{entry.name}"
     if entry.stat.kind is :link {
-      targets[day] = target_of(top, path)
+      targets[day] = routes.target_of(top, path)
     } else if span.has(day) {
       fail NotALink { path: top.name_of(path) }
     }
@@ -158,33 +155,13 @@ pub fn apply(top: io.Folder, pending: [Change]) {
   top.sync(folder)
 }
 
-// Returns every name in every link's target, so a set is also kept for a link that was made by
-// hand.
-pub fn linked_names(top: io.Folder) -> Set<Text> {
+// Returns every name on the way from every link, so a set is also kept for a link that was made by
+// hand. `home` is the real path of `top`.
+pub fn linked_names(top: io.Folder, home: Str) -> Set<Text> {
+  links = top.list(folder).filter(entry => entry.stat.kind is :link)
   var names = Set<Text>()
-  for entry in top.list(folder) {
-    if entry.stat.kind is not :link { continue }
-    target = target_of(top, "{folder}/{entry.name}")
-    for name in target.split('/') { names.add(name) }
-  }
-
-  names
-}
-
-// Returns every name that the links after the span lead through. One that was made by hand may lead
-// to another link in days/, so those are followed.
-pub fn names_after(top: io.Folder, span: Span) -> Set<Text> {
-  var names = Set<Text>()
-  entries = top.list(folder) catch io.Error { reason: :missing, .. } { return names }
-  links = Set.of(entries.filter(entry => entry.stat.kind is :link).map(entry => entry.name))
-  var pending =
-    links.keys().filter(link => calendar.parse_day(link) is some(day) and span.ends_before(day))
-  while pending.pop() is some(link) {
-    target = target_of(top, "{folder}/{link}")
-    for name in target.split('/') {
-      if links.has(name) and not names.has(name) { pending.push(name) }
-      names.add(name)
-    }
+  for target in Set.of(links.map(link => routes.target_of(top, "{folder}/{link.name}"))) {
+    names.add_all(routes.follow(top, home, target).names)
   }
 
   names

@@ -14,6 +14,7 @@ import ./plan { Plan }
 import ./preview
 import ./published
 import ./report
+import ./routes
 import ./set_folders
 import ./sources
 import ./timetable { Timetable }
@@ -42,8 +43,6 @@ const exit_blocked: u8 = 1
 const exit_failed: u8 = 2
 
 data NotApproved {}
-
-data LaterDayFollows { day: Day }
 
 data UntilTooEarly { first_open: Day }
 
@@ -212,6 +211,19 @@ fn run_apply(dir: Path, approved: List<u8>?, until: time.Date?) -> Plan {
     }
   }
 
+  // No link is changed that a past or a later day was found to lead through, and such a run has
+  // printed and changed nothing.
+  claim before day_links.apply(_, pending) {
+    any closed_days.close_before(_, first_day) returned _ {
+      any routes.of_days(_, _, _) returned found {
+        span = Span { first: first_day, until: until?.day_number() }
+        every change in pending { not routes.is_followed(found, span, change.day) }
+      }
+    }
+  }
+
+  claim before io.write_stdout(_) { routes.refuse_if_followed returned _ }
+
   // Nothing is changed if `until` is before the first open day.
   claim before closed_days.close_before(_, first_day) {
     if until is some(last) { first_day <= last.day_number() }
@@ -257,9 +269,9 @@ fn run_apply(dir: Path, approved: List<u8>?, until: time.Date?) -> Plan {
   }
 
   // The sets to keep are read from the links after those have changed.
-  claim before day_links.linked_names(_) { day_links.apply returned _ }
+  claim before day_links.linked_names(_, _) { day_links.apply returned _ }
   claim before set_folders.remove_unused(_, kept) {
-    any day_links.linked_names(_) returned names { identical(names, kept) }
+    any day_links.linked_names(_, _) returned names { identical(names, kept) }
   }
 
   // A run that succeeds has skipped no step, and there's no other way to the disk.
@@ -281,23 +293,24 @@ fn run_apply(dir: Path, approved: List<u8>?, until: time.Date?) -> Plan {
   planned = plan_for_now(top, network, until)
   shelf = sources.load_shelf(top)
 
-  // An approval doesn't cover the days after `until`, so nothing that they lead through may change.
+  home = io.real_path(dir)
+  targets = day_links.read_targets(top, planned.span)
+  linked = routes.of_days(top, home, targets)
+
+  // An approval doesn't cover the days after `until`, so their sets may not be repaired.
   untouchable = if approved is none {
     Set<Text>()
   } else {
-    day_links.names_after(top, planned.span)
+    routes.names_after(linked, planned.span)
   }
 
   sets = sets_sparing(top, network, planned, untouchable)
-  changes = day_links.changes(day_links.read_targets(top, planned.span), sets, planned.span)
+  changes = day_links.changes(targets, sets, planned.span)
+  routes.refuse_if_followed(linked, planned.span, Set.of(changes.map(change => change.day)))
   if approved is some(saved) {
     // What's checked and what's published come from one reading of the timetables, under one lock.
     text = report.text(network, planned, sets, published.read(dir, top, planned.span), shelf)
     if not report.is_saved_as(text, saved) { fail NotApproved {} }
-    for change in changes {
-      if untouchable.has("{calendar.date(change.day)}") { fail LaterDayFollows { day: change.day } }
-    }
-
     io.write_stdout(text)
     for section in preview.shelf_sections(network, planned) { say([""] + section) }
   } else {
@@ -308,13 +321,13 @@ fn run_apply(dir: Path, approved: List<u8>?, until: time.Date?) -> Plan {
   set_folders.provide(top, network, sets)
   day_links.apply(top, changes)
   sources.shelve(top, network, planned)
-  set_folders.remove_unused(top, day_links.linked_names(top))
+  set_folders.remove_unused(top, day_links.linked_names(top, home))
 
   // This comes last, so that a reader who leaves after the preview can't stop the work halfway.
-  linked = changes.count(change => change.target is not none)
+  made = changes.count(change => change.target is not none)
   say([
     "",
-    "Linked {linked.with_noun("day", "days")}, and unlinked {changes.size - linked}.",
+    "Linked {made.with_noun("day", "days")}, and unlinked {changes.size - made}.",
     "Shelved {planned.retired.size.with_noun("file", "files")}.",
   ])
   planned
@@ -339,8 +352,8 @@ fn main() -> u8 {
       io.Error(failure) => failure.unquoted()
       timetable.Mistake(mistake) => mistake.text()
       NotApproved(_) => "the changes aren't the ones approved, so nothing was changed"
-      LaterDayFollows(link) => "a day after --until links to {calendar.date(link.day)} and would "
-        + "change with it, which isn't approved, so nothing was changed"
+      routes.WouldFollow(days) => "{calendar.date(days.follower)} leads through the link of "
+        + "{calendar.date(days.followed)} and would change with it, so nothing was changed"
       UntilTooEarly(days) =>
         "--until is before the first open day, {calendar.date(days.first_open)}"
       sources.EditedMeanwhile(_) => "the timetables changed during the run, so run it again"

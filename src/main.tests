@@ -981,7 +981,7 @@ test "an approved apply spares a renamed set too, once that's been edited" with 
   })
 }
 
-test "an approved apply won't change a link that a later day leads through" with scenarios {
+test "no apply changes a link that a later day leads through" with scenarios {
   target = each("2027-03-01", "../days/2027-03-01/", "monday")
   with_tool(() => {
     expect_apply()
@@ -997,12 +997,9 @@ test "an approved apply won't change a link that a later day leads through" with
 
     write_file("net/timetables/regular", regular.replace("06:08", "06:09"))
     approve(" --until 2027-03-02")
-    expect_refusal(
-      "a day after --until links to 2027-03-01 and would change with it, which isn't approved, "
-        + "so nothing was changed",
-      " --until 2027-03-02",
-    )
-    expect_apply(options: " --until 2027-03-02")
+    refusal = would_follow("2027-03-09", "2027-03-01")
+    expect_refusal(refusal, " --until 2027-03-02")
+    expect run_command("apply net --until 2027-03-02") == failure(refusal)
     expect link_of(9) == target
   })
 }
@@ -1395,6 +1392,25 @@ test "no apply changes or removes a link that a past day leads through" with sce
     expect run_command(command) == failure(would_follow("2027-01-03", "2127-03-02"))
     expect snapshot() == before
     expect s1_on("2027-01-03")?.contains("05:16") == true
+  })
+}
+
+test "a past day's link stops no apply where it can't be followed" with scenarios {
+  target = each(
+    "../../other/days/2027-03-01",
+    "/",
+    "../private/days",
+    "x".repeat(300),
+    "2027-02-01",
+    "../first-open-day/../days/2027-03-01",
+  )
+  with_tool(() => {
+    expect_apply()
+    write_file("net/private/notes", "mine")
+    main_host().run_function(() => file_details.chmod("net/private", 0))
+    link_by_hand("days/2027-02-01", target)
+    write_file("net/timetables/regular", regular.replace("06:08", "06:09"))
+    expect_apply()
   })
 }
 

@@ -57,6 +57,21 @@ Days changed: 1' ]
 [ ! -L moved/days/2127-03-04 ]
 
 rm 'moved/timetables/bus Zürich'
+
+# A past day leads through the link that would now be removed, however the folder is named.
+ln -s moved current
+for target in "$(pwd -P)/moved/days/2127-03-02" ../../moved/days/2127-03-02; do
+  ln -s "$target" moved/days/2001-01-01
+  for name in moved current/ "$PWD/moved/../moved"; do
+    code=0
+    "$PROGRAM" apply "$name" > out 2> errors || code=$?
+    [ "$code" = 2 ]
+    [ ! -s out ]
+    grep -q '2001-01-01 leads through the link of 2127-03-02' errors
+  done
+  rm moved/days/2001-01-01
+done
+
 code=0
 "$PROGRAM" apply moved > out || code=$?
 [ "$code" = 1 ]

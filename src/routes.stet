@@ -1,0 +1,109 @@
+// Follows the links in days/ a name at a time, as a reader's system does, to find what they pass.
+// One that was made by hand may lead through other days' links, and so change when they do.
+import file_details
+import io
+import system
+import ./calendar { Day, Span }
+import ./day_links
+
+// Linux gives up on a path after this many links.
+const max_links = 40
+
+pub type Ending =
+  | seen    // at a folder, a file or nothing
+  | unseen  // outside DIR, or in a folder that may not be searched
+  | looped
+
+pub data Route {
+  target: Text,
+  passed: List<Day> = [],    // the days whose links it passes, or would if they had any
+  names: Set<Text> = Set(),  // every name in every link on the way, so also those of its sets
+  ending: Ending = :seen,
+}
+
+// `here` is a real path, and `ahead` has the names that are still to follow, with the next one
+// last.
+fn Route.enter(edit self, target: Str, edit here: List<Text>, edit ahead: List<Text>) {
+  if target.starts_with("/") { here.clear() }
+  names = names_in(target)
+  @names.extend(names)
+  ahead.append(names.reversed())
+}
+
+fn names_in(path: Str) -> List<Text> {
+  path.split('/').filter(name => name != "" and name != ".").map(name => "{name}")
+}
+
+pub fn target_of(top: io.Folder, path: Str) -> Text {
+  system.decode_file_name(file_details.link_target_in(top, path))
+}
+
+// `target` is the text of a link in days/, and `home` is the real path of `top`. The program may
+// read nothing outside `top`, so the only folders that it knows there are those in `home`.
+pub fn follow(top: io.Folder, home: Str, target: Str) -> Route {
+  base = names_in(home)
+  var route = Route { target }, here = base + [day_links.folder], ahead = List<Text>(), links = 1
+  route.enter(target, edit here, edit ahead)
+  while ahead.pop() is some(name) {
+    if name == ".." {
+      _ = here.pop()
+      continue
+    }
+
+    here.push(name)
+    if base.first_items(here.size) == here { continue }
+    if here.first_items(base.size) != base { return Route { ..route, ending: :unseen } }
+
+    path = here[base.size..].join("/")
+    if path == "{day_links.folder}/{name}" and calendar.parse_day(name) is some(day) {
+      route.passed.push(day)
+    }
+
+    stat = top.stat(path) catch e {
+      if e.reason is :denied | :invalid { return Route { ..route, ending: :unseen } }
+      fail e
+    }
+
+    if stat?.kind == :folder { continue }
+    if stat?.kind != :link { break }
+    links += 1
+    if links > max_links { return Route { ..route, ending: :looped } }
+    _ = here.pop()
+    route.enter(target_of(top, path), edit here, edit ahead)
+  }
+
+  route
+}
+
+// Days whose links have the same text, and so the same route.
+pub data Linked { days: List<Day>, route: Route }
+
+pub fn of_days(top: io.Folder, home: Str, targets: Map<Day, Text>) -> List<Linked> {
+  targets.keys()
+    .group_by(day => targets[day])
+    .map((target, days) => Linked { days, route: follow(top, home, target) })
+}
+
+pub fn names_after(linked: [Linked], span: Span) -> Set<Text> {
+  later = linked.filter(each => each.days.any(day => span.ends_before(day)))
+  Set.of(later.flat_map(each => each.route.names.keys()))
+}
+
+pub data WouldFollow { follower: Day, followed: Day }
+
+// A past day, or one after the span, passes this day's link.
+pub spec fn is_followed(linked: [Linked], span: Span, followed: Day) -> Bool {
+  any each in linked {
+    each.route.passed.has(followed) and any day in each.days { not span.has(day) }
+  }
+}
+
+pub fn refuse_if_followed(linked: [Linked], span: Span, changing: Set<Day>) {
+  claim fails == any day in changing { is_followed(linked, span, day) }
+
+  for each in linked {
+    follower = each.days.first_where(day => not span.has(day)) else continue
+    followed = each.route.passed.first_where(day => changing.has(day)) else continue
+    fail WouldFollow { follower, followed }
+  }
+}
