@@ -1491,6 +1491,23 @@ test "whatever fails, a day has a folder while its set is rebuilt" with scenario
   })
 }
 
+test "a failed apply doesn't repair a set under a day that's leaving it" with scenarios {
+  command = each(apply_approved, "apply net")
+  trains = "train 1 05:20 05:48 Bern - Thun\n".repeat(100)
+  with_ten_days(() => {
+    expect_apply()
+    retimed = (s1_on("2127-03-05") else panic("it was published")).replace("05:16", "05:20")
+    path = "net/sets/{names_in("net/sets")[0]}/S1.txt"
+    remove_file(path)
+    write_file(path, retimed)
+    write_file("net/timetables/works.txt", "priority 9\nruns 2127-03-05\nline S1\n{trains}")
+    approve()
+    main_host().edit_disk(disk => { disk.max_file_size = 512 })
+    expect run_command(command).exit_code == 2
+    expect s1_on("2127-03-05") == retimed
+  })
+}
+
 test "whatever fails, the days after --until keep their links and folders" with scenarios {
   set_time_limit(120s)
   with_tool(() => {
