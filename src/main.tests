@@ -1843,3 +1843,43 @@ test "past and later days keep their trains, and only a link that they pass stop
     for day in spared { expect s1_on(date_of(day)) == trains[day - 1] }
   })
 }
+
+fn damage_sets(sets: [Text], damages: tangles.Damages) {
+  for at, set in sets {
+    // Days share sets, and each is damaged only once.
+    if sets[..at].has(set) { continue }
+    damage = damages[at] else continue
+    main_host().run_function(() => io.remove_tree(system.any_path("net/{set}")))
+    match damage {
+      :edited => write_file("net/{set}/S1.txt", "edited on day {at + 1}")
+      :deleted => {}
+      :replaced(target) => link_by_hand(set, target.text(set, sets))
+    }
+  }
+}
+
+test "wherever the power is cut, each open day has its old folder or its new one" (
+  tangle: Tangle,
+  damages: tangles.Damages,
+  seed: u8,
+) with scenarios {
+  set_time_limit(120s)
+  wanted = tangled_days.map(day => tangles.s1_of(tangle.after[day - 1]))
+  var changes = 0, has_finished = false
+  while not has_finished {
+    with_tangle(tangle, sets => {
+      damage_sets(sets, damages)
+      main_host().run_function(() => io.sync_tree("net"))
+      earlier = s1_by_day()
+      main_host().edit_disk(disk => { disk.power_loss_after = changes })
+      has_finished = run_command("apply net").exit_code == 0
+      main_host().edit_disk(disk => disk.restart(seed))
+      for at, found in s1_by_day() { expect found == earlier[at] or found == wanted[at] }
+
+      if not has_finished { expect_apply() }
+      expect s1_by_day() == wanted
+    })
+
+    changes += 1
+  }
+}

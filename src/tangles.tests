@@ -28,6 +28,12 @@ pub fn timetable_of(service: Service, services: Services) -> Text? {
   "priority 0\n{runs}line S1\ntrain 1 {service.departure} 06:00\n"
 }
 
+// What a day with this service has for S1.
+pub fn s1_of(service: Service) -> Text? {
+  if service is :no_service { return none }
+  "# from {service.name}\nline S1\ntrain 1 {service.departure} 06:00\n"
+}
+
 // Where a link may be: at a day, under another name in days/, or beside days/.
 pub type Spot = day(TangledDay) | alias | beside
 
@@ -102,3 +108,8 @@ pub fn Tangle.days_passed(self, day: TangledDay) -> List<TangledDay> {
 
   passed
 }
+
+// What's done by hand to a day's set.
+pub type Damage = edited | deleted | replaced(by: Target)
+
+pub type Damages = [Damage?; day_count]
