@@ -20,6 +20,7 @@
 14. No shelved file that would govern a day of the run goes unmentioned in the preview or the report.
 15. With `--until`, no file with a later day in its calendar is shelved, and nor is a file that it requires.
 16. No `apply` changes the trains of a past day or one after `--until`, except by repairing a set as below. This holds as far as README.md says that links are followed.
+17. Wherever an `apply` fails or is killed, each open day has its whole old folder or its whole new one. Disks such as NFS are excepted below, and links are followed as for rule 16.
 
 ## Other rules
 - Timetables are in the format that README.md defines. A departure written as 00:30 is early on its own date, and one for the night after is written 24:30, as in GTFS.
@@ -47,6 +48,7 @@
 - If the shelf already has a name, the file is shelved as NAME.2, NAME.3 and so on.
 - Just before shelving, `apply` reads the timetables again. If they've changed, it shelves nothing and exits with 2.
 - A remaining day's set that was changed by hand, or replaced by a file or a link, is rebuilt. The new folder takes its place in one step. On a disk that can't swap two folders, such as NFS, its days have no folder for a moment, or until the next run if that's interrupted.
+- A day that's leaving a set which needs repair, or that leads through a link which will change, gets its new folder first. If that's a damaged set too, the day has a copy under another name until the repair is done, or until the next run if this one is interrupted.
 - A set is deleted once no link in days/ leads to it, whether straight or through other links. Past links are never deleted, so remove them by hand to free their sets.
 - A real file or folder in the place of a remaining day's link stops `apply` before it changes anything, and stops `changes` too. One after `--until` is ignored.
 - If the output can't be written, as when its reader has gone, the run says so and exits with 2. `apply` has then changed nothing if it couldn't write the preview or the report, and has finished if only its last rows were lost.

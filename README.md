@@ -57,7 +57,7 @@ The run takes about as long however far the calendars go on, so you can end one 
 
 A past day, or one after `--until`, may have been linked by hand so that it leads through another day's link, as `2027-01-03 -> 2027-03-02` does. If `apply` would make, change or remove that link, it changes nothing, names both days and exits with 2, with or without `--approved`. Point the first day straight at its set, and run it again.
 
-To find this, a day's link is followed through any links inside the folder, up to the 40 that Linux follows. It may be absolute, or go up with `..` and come back, so long as it spells the folder's real path, which `pwd -P` prints there. These aren't followed, so a day that depends on one can still change or lose its set:
+To find this, a day's link is followed through any links inside the folder, up to the 40 that Linux follows. It may be absolute, or go up with `..` and come back, so long as it spells the folder's real path, which `pwd -P` prints there. These aren't followed, so a day that depends on one can still change with another day, or lose its set:
 - A path that goes anywhere else outside the folder, such as through a link to the folder or to one above it.
 - A path through a folder that you may not search.
 - Links inside a day's folder, or in a subfolder of days/.
@@ -100,9 +100,9 @@ A day is *open* if it isn't over and no earlier run has closed it. Proved, for a
 - **Past days.** No link is changed for a day that's over, or that's before the date in first-open-day. That date never goes back, and is saved before any link or timetable is touched.
 - **The shelf.** No file that's moved governs, or ties for, any line on a day that isn't over, even after `--until`. None has a day after `--until` in its calendar, or is required by a file that has. If `apply` ends without an error, it has moved every other file that governs no open day. Some may stay while a day is blocked, or was closed before it was over. Shelving doesn't delete or replace a file.
 - **Missed files.** The days that are found for a shelved file are exactly the open ones, up to any `--until`, on which it would outrank every timetable for one of its lines. Reading the shelf and printing those days are only tested.
-- **Order.** `apply` has built each set, or found it intact, before it changes a link. It finishes the links before it shelves, or removes unused sets. Building and removing sets changes nothing outside sets/. `preview` and `changes` only read.
+- **Order.** `apply` has built a set, or found it intact, before it links a day to it. It finishes the links before it shelves, or removes unused sets. Building and removing sets changes nothing outside sets/. `preview` and `changes` only read.
 - **Differences.** Blocked days aside, a line is found changed on exactly the days when its published file differs from its planned one. Taking away the trains that go and adding those that come gives just the new trains, repeats included, and no train both goes and comes.
-- **Approval.** With `--approved`, nothing is changed unless the saved text is the report. That report is made from the very timetables and sets that are then built, and from folders that were read after the lock was taken. An approval doesn't cover shelving, or stray files in a day's folder, which `apply` deletes without listing them.
+- **Approval.** With `--approved`, nothing is changed unless the saved text is the report. That report is made from the very timetables that are then built and the sets that the days end up with, and from folders that were read after the lock was taken. An approval doesn't cover shelving, or stray files in a day's folder, which `apply` deletes without listing them.
 
 For a past day, or one after `--until`, it's proved that its link stays, and so does any other day's link that it was found to lead through. Following the links is only tested. Its trains can still change if a shared set is repaired, as NOTES.md says.
 
@@ -116,7 +116,7 @@ The proofs start from what was read, and stop at the calls that make a link, rem
 - That past days and those after `--until` keep their sets and trains, and that `apply` refuses just when it has to. Both are compared with a model, on generated tangles of links. That an approved `apply` repairs no set for a later day.
 - The preview's text, the exit code, and what happens if the output fails or isn't read.
 - What's on the disk afterward. It's compared with a model after each run of a generated history, in which files are edited, the clock moves on or back, and runs stop at different dates. Those files have weekdays, exceptions, two companions and night trains.
-- Kills, power cuts, disk errors and two runs at once: each day has its whole old folder or its whole new one, though an interrupted run may leave some days old and some new. NOTES.md has an exception for disks such as NFS.
+- Kills, power cuts, disk errors and two runs at once: each day has its whole old folder or its whole new one, though an interrupted run may leave some days old and some new. The power is also cut at each step over generated tangles of links and damaged sets. NOTES.md has an exception for disks such as NFS.
 
 Checked on every run: that first-open-day isn't later than today, and that the timetables haven't changed just before any are shelved.
 

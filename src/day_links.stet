@@ -33,7 +33,7 @@ pub fn read_targets(top: io.Folder, span: Span) -> Map<Day, Text> {
 }
 
 // A day that's in a set leads to that set, and any other day has no link.
-spec fn is_wanted(sets: [DailySet], day: Day, target: Text?) -> Bool {
+pub spec fn is_wanted(sets: [DailySet], day: Day, target: Text?) -> Bool {
   if target is some(path) {
     any set in sets { set.days.has(day) and path == "../sets/{set.name}" }
   } else {
@@ -69,6 +69,8 @@ pub spec fn make_right(
   sets: [DailySet],
   span: Span,
 ) -> Bool {
+  opaque
+
   every change in pending {
     span.has(change.day) and is_wanted(sets, change.day, change.target)
   }
@@ -99,6 +101,20 @@ pub fn changes(current: Map<Day, Text>, sets: [DailySet], span: Span) -> List<Ch
   }
 
   found
+}
+
+// Leads each of these days to its set, whatever link it has.
+pub fn relink(days: [Day], sets: [DailySet]) -> List<Change> {
+  claim every change in result {
+    days.has(change.day) and is_wanted(sets, change.day, change.target)
+  }
+
+  claim every day in days {
+    any change in result { change.day == day }
+  }
+
+  wanted = wanted_targets(sets)
+  days.map(day => Change { day, target: wanted.get(day) })
 }
 
 fn clear_draft(top: io.Folder) {
@@ -153,6 +169,26 @@ pub fn apply(top: io.Folder, pending: [Change]) {
   for change in pending { make(top, change) }
 
   top.sync(folder)
+}
+
+// Like `apply`, but even a power cut keeps the changes in order.
+pub fn apply_in_turn(top: io.Folder, pending: [Change]) {
+  claim before make(_, change) { pending.has(change) }
+  claim never uses files except [make, clear_draft, io.Folder.sync]
+
+  clear_draft(top)
+  for change in pending {
+    make(top, change)
+    top.sync(folder)
+  }
+}
+
+// An earlier run may have stopped between changing a link and syncing that. A power cut could then
+// lead the day back to a set that has been repaired since.
+pub fn sync(top: io.Folder) {
+  claim never uses files except [files.read, io.Folder.sync]
+
+  if top.exists(folder) { top.sync(folder) }
 }
 
 // Returns every name on the way from every link, so a set is also kept for a link that was made by

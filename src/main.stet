@@ -9,12 +9,13 @@ import ./calendar { Day, Span }
 import ./closed_days
 import ./daily_sets { DailySet }
 import ./day_links
+import ./detours { Detour }
 import ./network { Network }
 import ./plan { Plan }
 import ./preview
 import ./published
 import ./report
-import ./routes
+import ./routes { Linked }
 import ./set_folders
 import ./sources
 import ./timetable { Timetable }
@@ -145,6 +146,18 @@ fn sets_sparing(
   }
 }
 
+// Gives the detour's days their new folders, and repairs no set that any day leads to. A stand-in
+// is built for such a set, and is deleted like any other once its days have left it.
+fn take_detour(top: io.Folder, network: Network, planned: Plan, linked: [Linked], detour: Detour) {
+  proved require planned.decides_every_day(network)
+
+  if detour.days.is_empty() { return }
+  stand_ins = sets_sparing(top, network, planned, routes.names_of(linked))
+  set_folders.provide(top, network, stand_ins)
+  day_links.apply_in_turn(top, day_links.relink(detour.looping, []))
+  day_links.apply_in_turn(top, day_links.relink(detour.days, stand_ins))
+}
+
 // `approved` is the saved report, if there is one.
 fn run_apply(dir: Path, approved: List<u8>?, until: time.Date?) -> Plan {
   // Nothing is changed until the sets or the report have been shown, and no print can end the run
@@ -163,14 +176,24 @@ fn run_apply(dir: Path, approved: List<u8>?, until: time.Date?) -> Plan {
     }
   }
 
-  // That report compares the folders, as read under the lock, with the very sets that are built.
+  // That report compares the folders, as read under the lock, with the very sets that the days
+  // end up with. Any that are built on the way give each day the same files.
   claim report.text.calls.size <= 1
   claim before published.read(_, _, _) { io.Folder.lock returned _ }
+  claim before day_links.apply(_, pending) {
+    if approved is not none {
+      any report.text(_, _, sets, _, _) returned _ {
+        last set_folders.provide(_, _, sets) returned _
+          and every change in pending { day_links.is_wanted(sets, change.day, change.target) }
+      }
+    }
+  }
+
   claim before set_folders.provide(_, provided, built) {
     if approved is not none {
-      any report.text(source, reported, sets, folders, _) returned _ {
+      any report.text(source, reported, _, folders, _) returned _ {
         identical(source, provided)
-          and sets == built
+          and daily_sets.are_right(source, built, reported.span)
           and reported.decides_every_day(source)
           and any published.read(_, _, span) returned found {
             span == reported.span and identical(found, folders)
@@ -218,6 +241,23 @@ fn run_apply(dir: Path, approved: List<u8>?, until: time.Date?) -> Plan {
       any routes.of_days(_, _, _) returned found {
         span = Span { first: first_day, until: until?.day_number() }
         every change in pending { not routes.is_followed(found, span, change.day) }
+      }
+    }
+  }
+
+  // The same goes for a detour, which stays within the span, and links a day only to a set that's
+  // on the disk and right for it.
+  claim before day_links.apply_in_turn(_, pending) {
+    any closed_days.close_before(_, first_day) returned _ {
+      any routes.of_days(_, _, _) returned found {
+        any set_folders.provide(_, provided, built) returned _ {
+          span = Span { first: first_day, until: until?.day_number() }
+          daily_sets.are_right(provided, built, span) and every change in pending {
+            span.has(change.day)
+              and not routes.is_followed(found, span, change.day)
+              and (change.target is none or day_links.is_wanted(built, change.day, change.target))
+          }
+        }
       }
     }
   }
@@ -282,6 +322,8 @@ fn run_apply(dir: Path, approved: List<u8>?, until: time.Date?) -> Plan {
     io.Folder.lock,
     closed_days.close_before,
     set_folders.provide,
+    day_links.sync,
+    day_links.apply_in_turn,
     day_links.apply,
     sources.shelve,
     set_folders.remove_unused,
@@ -306,7 +348,12 @@ fn run_apply(dir: Path, approved: List<u8>?, until: time.Date?) -> Plan {
 
   sets = sets_sparing(top, network, planned, untouchable)
   changes = day_links.changes(targets, sets, planned.span)
-  routes.refuse_if_followed(linked, planned.span, Set.of(changes.map(change => change.day)))
+  relinked = Set.of(changes.map(change => change.day))
+  detour = detours.find(top, network, sets, linked, relinked, planned.span)
+  final_links = changes + day_links.relink(detour.days, sets)
+  prove day_links.make_right(final_links, targets, sets, planned.span)
+  routes.refuse_if_followed(linked, planned.span, final_links)
+  prove every day in detour.days { not routes.is_followed(linked, planned.span, day) }
   if approved is some(saved) {
     // What's checked and what's published come from one reading of the timetables, under one lock.
     text = report.text(network, planned, sets, published.read(dir, top, planned.span), shelf)
@@ -318,8 +365,10 @@ fn run_apply(dir: Path, approved: List<u8>?, until: time.Date?) -> Plan {
   }
 
   closed_days.close_before(top, planned.span.first)
+  day_links.sync(top)
+  take_detour(top, network, planned, linked, detour)
   set_folders.provide(top, network, sets)
-  day_links.apply(top, changes)
+  day_links.apply(top, final_links)
   sources.shelve(top, network, planned)
   set_folders.remove_unused(top, day_links.linked_names(top, home))
 

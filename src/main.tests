@@ -1505,6 +1505,12 @@ test "a failed apply doesn't repair a set under a day that's leaving it" with sc
     main_host().edit_disk(disk => { disk.max_file_size = 512 })
     expect run_command(command).exit_code == 2
     expect s1_on("2127-03-05") == retimed
+
+    main_host().edit_disk(disk => { disk.max_file_size = 1 << 20 })
+    expect run_command(command).stdout
+      .ends_with("Linked 1 day, and unlinked 0.\nShelved 0 files.\n")
+    expect s1_on("2127-03-04")?.contains("05:16") == true
+    expect names_in("net/sets").size == 2
   })
 }
 
@@ -1858,12 +1864,8 @@ fn damage_sets(sets: [Text], damages: tangles.Damages) {
   }
 }
 
-test "wherever the power is cut, each open day has its old folder or its new one" (
-  tangle: Tangle,
-  damages: tangles.Damages,
-  seed: u8,
-) with scenarios {
-  set_time_limit(120s)
+// `by_hand` gets the paths of the old sets, and runs after all else has been synced.
+fn expect_old_or_new(tangle: Tangle, damages: tangles.Damages, seed: u8, by_hand: fn([Text])) {
   wanted = tangled_days.map(day => tangles.s1_of(tangle.after[day - 1]))
   var changes = 0, has_finished = false
   while not has_finished {
@@ -1871,6 +1873,7 @@ test "wherever the power is cut, each open day has its old folder or its new one
       damage_sets(sets, damages)
       main_host().run_function(() => io.sync_tree("net"))
       earlier = s1_by_day()
+      by_hand(sets)
       main_host().edit_disk(disk => { disk.power_loss_after = changes })
       has_finished = run_command("apply net").exit_code == 0
       main_host().edit_disk(disk => disk.restart(seed))
@@ -1882,4 +1885,56 @@ test "wherever the power is cut, each open day has its old folder or its new one
 
     changes += 1
   }
+}
+
+test "wherever the power is cut, each open day has its old folder or its new one" (
+  tangle: Tangle,
+  damages: tangles.Damages,
+  seed: u8,
+) with scenarios {
+  set_time_limit(120s)
+  expect_old_or_new(tangle, damages, seed, _ => {})
+}
+
+fn aiming(aim: tangles.Aim) -> tangles.Target { tangles.Target { aim, spelling: :short } }
+
+fn to_day(day: TangledDay) -> tangles.Target? { aiming(:spot(:day(day))) }
+
+// March 1 and 2 exchange their sets, and March 3 loses its link.
+fn exchange(at_days: [tangles.Target?; 6] = [none; 6]) -> Tangle {
+  Tangle {
+    before: [:usual, :early, :late, :usual, :early, :late],
+    after: [:early, :usual, :no_service, :usual, :early, :late],
+    at_days,
+    at_alias: aiming(:lookalike(1)),
+    beside: aiming(:lookalike(1)),
+  }
+}
+
+type Knot = damaged_sets | chain | loop_of_links | set_to_set | set_to_day
+
+test "days that depend on each other are old or new wherever the power is cut" with scenarios {
+  set_time_limit(120s)
+  var tangle = exchange(), damages: tangles.Damages = [none; 6]
+  match each(Knot.all) {
+    :damaged_sets => damages = [:edited, :edited, :deleted, none, none, none]
+    :chain => tangle = exchange([none, none, none, to_day(2), to_day(6), to_day(4)])
+    :loop_of_links => tangle = exchange([to_day(2), to_day(1), none, none, none, to_day(1)])
+    :set_to_set => damages = [:edited, :replaced(aiming(:set_of(1))), none, none, none, none]
+    :set_to_day => damages = [none, none, :replaced(aiming(:spot(:day(1)))), none, none, none]
+  }
+
+  expect_old_or_new(tangle, damages, each(0, 1, 2), _ => {})
+}
+
+test "a day that an interrupted run had moved doesn't fall back to a repaired set" with scenarios {
+  set_time_limit(120s)
+  tangle = Tangle { ..exchange(), after: [:early, :early, :late, :usual, :early, :late] }
+  expect_old_or_new(tangle, [:edited, none, none, none, none, none], each(0, 1, 2), sets => {
+    main_host().run_function(() => {
+      top = io.Folder.open_to_edit("net")
+      file_details.make_symlink_below(top, "days/.draft", "../{sets[1]}")
+      top.rename("days/.draft", "days/2027-03-01", durable: false)
+    })
+  })
 }

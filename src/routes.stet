@@ -4,7 +4,7 @@ import file_details
 import io
 import system
 import ./calendar { Day, Span }
-import ./day_links
+import ./day_links { Change }
 
 // Linux gives up on a path after this many links.
 const max_links = 40
@@ -84,9 +84,12 @@ pub fn of_days(top: io.Folder, home: Str, targets: Map<Day, Text>) -> List<Linke
     .map((target, days) => Linked { days, route: follow(top, home, target) })
 }
 
+pub fn names_of(linked: [Linked]) -> Set<Text> {
+  Set.of(linked.flat_map(each => each.route.names.keys()))
+}
+
 pub fn names_after(linked: [Linked], span: Span) -> Set<Text> {
-  later = linked.filter(each => each.days.any(day => span.ends_before(day)))
-  Set.of(later.flat_map(each => each.route.names.keys()))
+  names_of(linked.filter(each => each.days.any(day => span.ends_before(day))))
 }
 
 pub data WouldFollow { follower: Day, followed: Day }
@@ -98,9 +101,10 @@ pub spec fn is_followed(linked: [Linked], span: Span, followed: Day) -> Bool {
   }
 }
 
-pub fn refuse_if_followed(linked: [Linked], span: Span, changing: Set<Day>) {
-  claim fails == any day in changing { is_followed(linked, span, day) }
+pub fn refuse_if_followed(linked: [Linked], span: Span, pending: [Change]) {
+  claim fails == any change in pending { is_followed(linked, span, change.day) }
 
+  changing = Set.of(pending.map(change => change.day))
   for each in linked {
     follower = each.days.first_where(day => not span.has(day)) else continue
     followed = each.route.passed.first_where(day => changing.has(day)) else continue
