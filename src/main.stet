@@ -150,6 +150,22 @@ fn sets_sparing(
 // is built for such a set, and is deleted like any other once its days have left it.
 fn take_detour(top: io.Folder, network: Network, planned: Plan, linked: [Linked], detour: Detour) {
   proved require planned.decides_every_day(network)
+  proved require every day in detour.looping { detour.days.has(day) }
+  proved require every day in detour.days {
+    planned.span.has(day) and not routes.is_followed(linked, planned.span, day)
+  }
+
+  // It changes only those days' links, and only to a set that's on the disk and right for the day.
+  claim before day_links.apply_in_turn(_, pending) {
+    any set_folders.provide(_, _, built) returned _ {
+      daily_sets.are_right(network, built, planned.span) and every change in pending {
+        detour.days.has(change.day)
+          and (change.target is none or day_links.is_wanted(built, change.day, change.target))
+      }
+    }
+  }
+
+  claim never uses files except [files.read, set_folders.provide, day_links.apply_in_turn]
 
   if detour.days.is_empty() { return }
   stand_ins = sets_sparing(top, network, planned, routes.names_of(linked))
@@ -234,8 +250,7 @@ fn run_apply(dir: Path, approved: List<u8>?, until: time.Date?) -> Plan {
     }
   }
 
-  // No link is changed that a past or a later day was found to lead through, and such a run has
-  // printed and changed nothing.
+  // No link is changed that a past or a later day was found to lead through.
   claim before day_links.apply(_, pending) {
     any closed_days.close_before(_, first_day) returned _ {
       any routes.of_days(_, _, _) returned found {
@@ -245,23 +260,17 @@ fn run_apply(dir: Path, approved: List<u8>?, until: time.Date?) -> Plan {
     }
   }
 
-  // The same goes for a detour, which stays within the span, and links a day only to a set that's
-  // on the disk and right for it.
-  claim before day_links.apply_in_turn(_, pending) {
+  // A detour has the same span and routes, so the same goes for the links that it changes.
+  claim before take_detour(_, _, chosen, known, _) {
     any closed_days.close_before(_, first_day) returned _ {
-      any routes.of_days(_, _, _) returned found {
-        any set_folders.provide(_, provided, built) returned _ {
-          span = Span { first: first_day, until: until?.day_number() }
-          daily_sets.are_right(provided, built, span) and every change in pending {
-            span.has(change.day)
-              and not routes.is_followed(found, span, change.day)
-              and (change.target is none or day_links.is_wanted(built, change.day, change.target))
-          }
-        }
-      }
-    }
+      chosen.span == Span { first: first_day, until: until?.day_number() }
+    } and any routes.of_days(_, _, _) returned found { identical(found, known) }
   }
 
+  // A detour can't undo the final links.
+  claim before take_detour(_, _, _, _, _) { day_links.apply never called }
+
+  // A run that's refused for a link has printed nothing.
   claim before io.write_stdout(_) { routes.refuse_if_followed returned _ }
 
   // Nothing is changed if `until` is before the first open day.
@@ -323,7 +332,7 @@ fn run_apply(dir: Path, approved: List<u8>?, until: time.Date?) -> Plan {
     closed_days.close_before,
     set_folders.provide,
     day_links.sync,
-    day_links.apply_in_turn,
+    take_detour,
     day_links.apply,
     sources.shelve,
     set_folders.remove_unused,
