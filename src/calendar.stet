@@ -73,10 +73,7 @@ proof fn goes_back_to_a_first_week(calendar: Calendar, after: Day, day: Day) {
   claim if day > after and calendar.has(day) { calendar.has_in_a_first_week(after) }
   decreases day - after
 
-  if day > after + 7 {
-    goes_back_to_a_first_week(calendar, after, day - 7)
-    prove date(day - 7).weekday() == date(day).weekday()
-  }
+  if day > after + 7 { goes_back_to_a_first_week(calendar, after, day - 7) }
 }
 
 // Weekdays repeat, so it's enough to try a week wherever days may begin. A calendar may go on for
