@@ -288,10 +288,11 @@ pub spec fn Plan.decides_every_day(self, network: Network) -> Bool {
     and shares_identical_days(network, @groups)
 }
 
-// A retired file doesn't govern any line on any remaining day, or tie for one.
+// A retired file doesn't govern any line on any remaining day, or tie for one. Nor is it for a
+// later day, since those aren't released, and whatever outranks it there may yet be dropped.
 pub spec fn Plan.retires_safely(self, network: Network) -> Bool {
   every id in @retired {
-    id < network.files.size and every day: Day {
+    id < network.files.size and not is_for_later(network, id, @span) and every day: Day {
       every line: Text {
         if day >= @span.first or @closed.has(day) { not network.leads(id, line, day) }
       }
@@ -325,9 +326,6 @@ pub fn Plan.new(
 
   claim result.retires_safely(network)
   claim result.retires_fully(network)
-
-  // The later days aren't released, so whatever outranks a file there may yet be dropped.
-  claim every id in result.retired { not is_for_later(network, id, result.span) }
 
   // No day after `until` is decided, since the calendars may go on for thousands of years.
   claim before outcome.decide(_, day) { day <= (until else day) }
