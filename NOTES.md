@@ -1,8 +1,5 @@
 # Notes
 
-## Open questions about the spec
-- **What if a file on the shelf can't be read,** as when permission is denied? It may be a timetable that would govern, so for rule 14 the run stops with 2 before it changes anything.
-
 ## Rules that must always hold
 1. Each line that runs on a day has exactly one file in that day's folder: the one with the highest priority.
 2. A day on which two files tie for a line gets no folder, and no day is blocked without a reason.
@@ -33,6 +30,7 @@
 - A base timetable is retired if changes outrank it on all of its remaining dates. If a change is then withdrawn, the base has to be moved back from the shelf.
 - Each shelved file is compared with timetables/ alone. A tie doesn't count, and nor do companions, other shelved files or whether the day is blocked. Its section is part of the report, so an approval lapses if that changes.
 - On the shelf, anything but a valid timetable in a plain file is ignored, and no name is skipped, not even one that ends with `~`. A shelf that isn't a real folder counts as empty.
+- A file on the shelf that can't be read stops the run with 2 before it changes anything, since it may be a timetable that would govern.
 - Without `--until`, days are linked to the end of the last calendar, however far ahead that is.
 - `--until` doesn't affect which files are read, so a mistake in a draft for later days stops the run.
 - A file that's kept only because one with a later day requires it doesn't keep its own companions.
