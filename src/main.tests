@@ -1938,3 +1938,128 @@ test "a day that an interrupted run had moved doesn't fall back to a repaired se
     })
   })
 }
+
+test "preview gives each reason why a companion doesn't apply" with scenarios {
+  expected = """
+    From operating day 2127-03-01: 1 distinct set
+
+    Set 0163ce4df394690a, 2 days:
+      regular.txt: S1
+      on 2127-03-01..2127-03-02
+
+    No line runs, 1 day:
+      on 2127-03-03
+
+    BLOCKED, 2 days:
+      works.txt requires bus.txt, which doesn't run then
+      works.txt requires boat.txt, which isn't among the timetables
+      works.txt requires regular.txt, which doesn't govern S1 then
+      on 2127-03-04..2127-03-05
+
+    """
+  with_ten_days(() => {
+    write_file("net/timetables/regular.txt", ten_days.replace("03-10", "03-05\nexcept 2127-03-03"))
+    write_file(
+      "net/timetables/works.txt",
+      "priority 20\nruns 2127-03-04..2127-03-05\n"
+        + "requires bus.txt\nrequires boat.txt\nrequires regular.txt\nline S1\n",
+    )
+    write_file("net/timetables/bus.txt", "priority 20\nruns 2126-03-04..2126-03-05\nline EV1\n")
+    expect run_command("preview net --at 2127-03-01T12:00")
+      == CommandResult { exit_code: 1, stdout: expected }
+  })
+}
+
+test "a sleeper keeps its day open until it arrives, unless a run has closed it" with scenarios {
+  under_way = """
+    From operating day 2127-03-01: 2 distinct sets
+
+    Set 0163ce4df394690a, 3 days:
+      regular.txt: S1
+      on 2127-03-02..2127-03-04
+
+    Set e56a0b57e44604c2, 1 day, like the first except:
+      sleeper.txt: NJ
+      not running: S1
+      on 2127-03-01
+
+    """
+  arrived = """
+    From operating day 2127-03-02: 1 distinct set
+
+    Set 0163ce4df394690a, 3 days:
+      regular.txt: S1
+      on 2127-03-02..2127-03-04
+
+    To shelve, with no remaining date to govern:
+      sleeper.txt
+
+    """
+  closed = """
+    Closed by an earlier run, 1 day:
+      not over yet, but too late for any change
+      on 2127-03-01
+
+    S1: (none) -> regular.txt
+      + train 1 05:16 05:48 Bern - Thun
+      on 2127-03-02..2127-03-04
+
+    Days changed: 3
+
+    """
+  three_days = "priority 0\nruns 2127-03-02..2127-03-04\nline S1\n"
+  with_ten_days(() => {
+    write_file("net/timetables/regular.txt", "{three_days}train 1 05:16 05:48 Bern - Thun\n")
+    write_file("net/timetables/regular.txt~", three_days)
+    write_file("net/timetables/.notes", "not a timetable\n")
+    write_file(
+      "net/timetables/sleeper.txt",
+      "priority 0\nruns 2127-03-01\nline NJ\ntrain 467 21:40 09:10 Zürich - Wien\n",
+    )
+    expect run_command("preview net --at 2127-03-02T09:10") == CommandResult { stdout: under_way }
+    expect run_command("preview net --at 2127-03-02T09:11") == CommandResult { stdout: arrived }
+
+    write_file("net/first-open-day", "2127-03-02\n")
+    expect_report(closed, " --at 2127-03-02T09:10")
+    expect run_command("apply net") == failure(
+      "net/first-open-day: 2127-03-02 is still to come, so correct the clock or this date"
+    )
+  })
+}
+
+test "a companion that's written below a line stops the run" with scenarios {
+  with_ten_days(() => {
+    write_file(
+      "net/timetables/works.txt",
+      "priority 20\nruns 2127-03-01\nline S1\nrequires bus.txt\n",
+    )
+    expect run_command("apply net")
+      == failure("works.txt:4: this applies to the whole file, so put it before the first line")
+    expect names_in("net") == ["timetables"]
+  })
+}
+
+test "a folder in a link's place stops apply before it writes its record or a set" with scenarios {
+  with_ten_days(() => {
+    write_file("net/days/2127-03-02/S1.txt", "by hand\n")
+    before = snapshot()
+    expect run_command("apply net")
+      == failure("net/days/2127-03-02: isn't a link, so move it away first")
+    expect snapshot() == before
+  })
+}
+
+test "a file from Windows is reported, with a code for its control character" with scenarios {
+  weekend = "\u{feff}# Long weekends\r\npriority 0\r\nruns 2127-03-01..2127-03-10 fri-mon\r\n"
+    + "line s1\r\ntrain 1 25:10 01:42 Bern\u{1b} - Thun\r\n"
+  scenarios.run(main, autostart: false, files: [("net/timetables/weekend.txt", weekend)], () => {
+    expect_report("""
+      S1: (none) -> weekend.txt
+        + train 1 25:10 01:42 Bern\\u\{1b} - Thun
+        on 2127-03-01..2127-03-10 mon,fri-sun
+
+      Days changed: 7
+
+      """)
+  })
+}
