@@ -22,11 +22,13 @@ const works = "priority 20\nruns 2027-03-02\nrequires bus\nline S1"
 const bus = "priority 20\nruns 2027-03-02\nline EV1\ntrain 9 28:50 05:30"
 const carnival = "priority 10\nruns 2027-02-11\nline S1"
 
+fn with_files(files: [(Str, [u8])], scene: fn()) {
+  scenarios.run(main, autostart: false, files: files, scene)
+}
+
 fn with_tool(scene: fn()) {
-  scenarios.run(
-    main,
-    autostart: false,
-    files: [
+  with_files(
+    [
       ("net/timetables/regular", regular),
       ("net/timetables/works", works),
       ("net/timetables/bus", bus),
@@ -34,6 +36,13 @@ fn with_tool(scene: fn()) {
     ],
     scene,
   )
+}
+
+fn with_no_timetables(scene: fn()) {
+  with_files([("net/timetables/.keep", "")], () => {
+    remove_file("net/timetables/.keep")
+    scene()
+  })
 }
 
 const example_preview = """
@@ -245,7 +254,7 @@ test "a set that was changed by hand is rebuilt" with scenarios {
   with_tool(() => {
     main_host().edit_disk(disk => { disk.supports_swaps = can_swap })
     expect_apply()
-    set = (link_of(1) else panic("it was linked")).replace("..", "net")
+    set = set_of(1)
     if removed != "" { remove_file("{set}/{removed}") }
     write_file("{set}/{added}", "wrong")
     expect_apply()
@@ -260,15 +269,8 @@ test "a day has its rebuilt folder even if the old one can't be deleted" with sc
   with_tool(() => {
     main_host().edit_disk(disk => { disk.supports_swaps = can_swap })
     expect_apply()
-    set = (link_of(1) else panic("it was linked")).replace("../sets/", "")
-    write_file("net/sets/{set}/locked/notes", "by hand")
-    main_host().run_function(
-      () => file_details.set_metadata(
-        io.Folder.open_to_edit("net"),
-        "sets/{set}/locked",
-        mode: 0o555,
-      )
-    )
+    write_file("{set_of(1)}/locked/notes", "by hand")
+    set_mode("{set_of(1)}/locked", 0o555)
     expect run_command("apply net").exit_code == 2
     expect published(1) == regular_day
   })
@@ -276,18 +278,21 @@ test "a day has its rebuilt folder even if the old one can't be deleted" with sc
 
 type Substitute = nothing | file | folder | link_to_original | broken_link
 
+// Moves an entry below net/ to net/original, and puts something else in its place.
 fn substitute(path: Str, kind: Substitute) {
-  top = io.Folder.open_to_edit("net")
-  top.rename(path, "original")
+  place = path.trim_prefix("net/")
+  main_host().run_function(() => io.Folder.open_to_edit("net").rename(place, "original"))
   match kind {
     :nothing => {}
-    :file => top.save(path, "wrong")
-    :folder => top.make_folders(path)
-    :link_to_original => {
-      file_details.make_symlink_below(top, path, "../".repeat(path.count("/")) + "original")
-    }
-    :broken_link => file_details.make_symlink_below(top, path, "nowhere")
+    :file => write_file(path, "wrong")
+    :folder => main_host().run_function(() => io.make_folders(system.any_path(path)))
+    :link_to_original => link_by_hand(place, "../".repeat(place.count("/")) + "original")
+    :broken_link => link_by_hand(place, "nowhere")
   }
+}
+
+fn set_mode(path: Str, mode: u16) {
+  main_host().run_function(() => file_details.chmod(system.any_path(path), mode))
 }
 
 test "a set is rebuilt, whatever has taken its place or its file's" with scenarios {
@@ -295,8 +300,7 @@ test "a set is rebuilt, whatever has taken its place or its file's" with scenari
   with_tool(() => {
     main_host().edit_disk(disk => { disk.supports_swaps = can_swap })
     expect_apply()
-    set = (link_of(1) else panic("it was linked")).replace("../", "")
-    main_host().run_function(() => substitute(set + inside, kind))
+    substitute(set_of(1) + inside, kind)
     expect_apply()
     expect published(1) == regular_day
     expect names_in("net/sets").size == 2
@@ -419,7 +423,7 @@ test "a set is removed once no link leads to it" with scenarios {
     move_clock(24h)
     write_file("net/timetables/regular", regular.replace("05:30", "05:31"))
     expect_apply()
-    linked = [1, 2, 3].filter_map(day => link_of(day)).map(link => link.replace("../sets/", ""))
+    linked = [1, 2, 3].map(day => set_name_of(day))
     expect names_in("net/sets") == linked.sorted() + ["notes"]
   })
 }
@@ -427,15 +431,13 @@ test "a set is removed once no link leads to it" with scenarios {
 test "a link that was made by hand keeps its set, and other entries in days/ stay" with scenarios {
   with_tool(() => {
     expect_apply()
-    target = link_of(2) else panic("it was linked")
-    main_host().run_function(
-      () => file_details.make_symlink_below(io.Folder.open_to_edit("net"), "days/works", target)
-    )
+    works_set = set_name_of(2)
+    link_by_hand("days/works", "../sets/{works_set}")
     write_file("net/days/2027-02-01", "a past day, by hand")
     remove_file("net/timetables/works")
     expect_apply()
-    expect link_of(2) != target
-    expect names_in("net/sets").has(target.replace("../sets/", ""))
+    expect set_name_of(2) != works_set
+    expect names_in("net/sets").has(works_set)
     expect read_file("net/days/2027-02-01") == "a past day, by hand"
   })
 }
@@ -464,10 +466,13 @@ fn expect_report(text: Str, options: Str = "") {
   expect run_command("changes net{options}") == CommandResult { stdout: text }
 }
 
-// The path of the set that this day of March links to.
-fn set_of(day: Int) -> Text {
-  (link_of(day) else panic("it was linked")).replace("..", "net")
+fn set_name_of(day: Int) -> Text {
+  link = link_of(day) else panic("it was linked")
+  link.strip_prefix("../sets/") else panic("apply made the link")
 }
+
+// The path of the set that this day of March links to.
+fn set_of(day: Int) -> Text { "net/sets/{set_name_of(day)}" }
 
 test "changes only reads, and finds nothing straight after an apply" with scenarios {
   with_tool(() => {
@@ -544,8 +549,7 @@ test "a day's folder counts as empty if anything else is in its set's place" wit
   (inside, kind) = (each("", "/S3.txt"), each(Substitute.all))
   with_tool(() => {
     expect_apply()
-    path = set_of(2).trim_prefix("net/") + inside
-    main_host().run_function(() => substitute(path, kind))
+    substitute(set_of(2) + inside, kind)
     others = "EV1: (none) -> bus\n  + train 9 28:50 05:30\n  on 2027-03-02\n\n"
       + "S1: (none) -> works\n  on 2027-03-02\n\n"
     s3 = "S3: (none) -> regular\n  + train 3 05:30 06:08\n  on 2027-03-02\n\nDays changed: 1\n"
@@ -569,14 +573,7 @@ test "a link that was made by hand counts by where it leads" with scenarios {
   )
   with_tool(() => {
     expect_apply()
-    target = written.replace("SET", set_of(1).trim_prefix("net/"))
-    main_host().run_function(
-      () => file_details.make_symlink_below(
-        io.Folder.open_to_edit("net"),
-        "days/2027-03-09",
-        target,
-      )
-    )
+    link_by_hand("days/2027-03-09", written.replace("SET", "sets/{set_name_of(1)}"))
     going = "S1: regular -> (none)\n  - train 1 23:46 00:18 Bern - Thun\n  on 2027-03-09\n\n"
       + "S3: regular -> (none)\n  - train 3 05:30 06:08\n  on 2027-03-09\n\nDays changed: 1\n"
     expect_report(if leads_to_set { going } else { "Days changed: 0\n" })
@@ -586,8 +583,7 @@ test "a link that was made by hand counts by where it leads" with scenarios {
 test "a blocked day is withdrawn even if its link leads to no set" with scenarios {
   with_tool(() => {
     expect_apply()
-    path = set_of(2).trim_prefix("net/")
-    main_host().run_function(() => substitute(path, :nothing))
+    substitute(set_of(2), :nothing)
     remove_file("net/timetables/bus")
     outcome = run_command("changes net")
     expect outcome.exit_code == 1
@@ -817,12 +813,13 @@ test "a season's edits are reported, approved and published" with scenarios {
     "{weekends}requires bus.txt\n" + s1.replace("00:18 Bern - Thun", "00:03 Bern - Wichtrach")
   by_bus = "{weekends}line EV1\ntrain 951 24:08 24:35 Wichtrach - Thun\n"
   fair = "priority 10\nruns 2127-03-04\nline S3\n{to_biel}line S1\n"
-  scenarios.run(main, autostart: false, files: [("net/timetables/regular.txt", base)], () => {
+  with_files([("net/timetables/regular.txt", base)], () => {
     expect_report(opening_report)
-    write_file("ok", opening_report)
-    expect run_command(apply_approved) == CommandResult {
-      stdout: "{opening_report}\nLinked 10 days, and unlinked 0.\nShelved 0 files.\n",
-    }
+    expect_approved_output(
+      opening_report,
+      "",
+      "Linked 10 days, and unlinked 0.\nShelved 0 files.\n",
+    )
 
     write_file("net/timetables/works.txt", shortened)
     write_file("net/timetables/bus.txt", by_bus)
@@ -919,7 +916,8 @@ test "later days keep their links, sets and files, even if they're out of date" 
   })
 }
 
-fn expect_approved_apply(options: Str) {
+// Approves whatever `changes` reports now, and expects `apply` to publish all of it.
+fn approve_and_apply(options: Str) {
   approve(options)
   expect_apply(options: " --approved ok{options}")
   expect_report("Days changed: 0\n", options)
@@ -932,12 +930,12 @@ test "only a plain apply repairs a set for the days after --until" with scenario
     shared = link_of(3)
     remove_file("{set_of(3)}/S1.txt")
     if is_approved {
-      expect_approved_apply(" --until 2027-03-02")
+      approve_and_apply(" --until 2027-03-02")
       expect published(3) == "S3.txt\n{regular_s3}"
 
       // The next run finds the same new name.
       renamed = link_of(1)
-      expect_approved_apply(" --until 2027-03-02")
+      approve_and_apply(" --until 2027-03-02")
       expect link_of(1) == renamed
     } else {
       expect_apply(options: " --until 2027-03-02")
@@ -946,7 +944,7 @@ test "only a plain apply repairs a set for the days after --until" with scenario
 
     expect (published(1), published(2), link_of(3)) == (regular_day, works_day, shared)
 
-    expect_approved_apply(" --until 2027-03-03")
+    approve_and_apply(" --until 2027-03-03")
     expect (link_of(1), link_of(3), published(3)) == (shared, shared, regular_day)
     expect names_in("net/sets").size == 2
   })
@@ -956,11 +954,10 @@ test "an approved apply leaves a later day's set, whatever has taken its place" 
   (inside, kind) = (each("", "/S1.txt"), each(Substitute.all))
   with_tool(() => {
     expect_apply()
-    path = set_of(3).trim_prefix("net/") + inside
-    main_host().run_function(() => substitute(path, kind))
+    substitute(set_of(3) + inside, kind)
     unapproved = run_command("changes net --at 2027-03-03T12:00").stdout
     expect unapproved.ends_with("Days changed: 1\n")
-    expect_approved_apply(" --until 2027-03-02")
+    approve_and_apply(" --until 2027-03-02")
     expect published(1) == regular_day
     expect_report(unapproved)
   })
@@ -973,7 +970,7 @@ test "an approved apply spares a renamed set too, once that's been edited" with 
     expect_apply()
     for day in [3, 2] {
       write_file("{set_of(day)}/S9.txt", "train {day}")
-      expect_approved_apply(" --until 2027-03-0{day - 1}")
+      approve_and_apply(" --until 2027-03-0{day - 1}")
     }
 
     expect published(1) == regular_day
@@ -985,15 +982,12 @@ test "no apply changes a link that a later day leads through" with scenarios {
   target = each("2027-03-01", "../days/2027-03-01/", "monday")
   with_tool(() => {
     expect_apply()
-    main_host().run_function(() => {
-      top = io.Folder.open_to_edit("net")
-      file_details.make_symlink_below(top, "days/monday", "2027-03-01")
-      file_details.make_symlink_below(top, "days/2027-03-08", "2027-03-08")
-      file_details.make_symlink_below(top, "days/2027-03-09", target)
-    })
+    link_by_hand("days/monday", "2027-03-01")
+    link_by_hand("days/2027-03-08", "2027-03-08")
+    link_by_hand("days/2027-03-09", target)
 
     write_file("net/timetables/bus", bus.replace("28:50", "28:51"))
-    expect_approved_apply(" --until 2027-03-02")  // Only March 2 changes.
+    approve_and_apply(" --until 2027-03-02")  // Only March 2 changes.
 
     write_file("net/timetables/regular", regular.replace("06:08", "06:09"))
     approve(" --until 2027-03-02")
@@ -1116,7 +1110,7 @@ test "a season is published up to a date, while its later days are drafted" with
   shortened = "{weekends}requires bus.txt\nline S1\ntrain 199 23:46 00:03 Bern - Wichtrach\n"
   by_bus = "{weekends}line EV1\ntrain 951 24:08 24:35 Wichtrach - Thun\n"
   fair = "priority 20\nruns 2127-03-03\nruns 2127-03-08\nline S1\n"
-  scenarios.run(main, autostart: false, files: [("net/timetables/regular.txt", base)], () => {
+  with_files([("net/timetables/regular.txt", base)], () => {
     write_file("net/timetables/works.txt", shortened)
     write_file("net/timetables/bus.txt", by_bus)
     write_file("net/timetables/old.txt", "priority 10\nruns 2020-08-01\nline S3\n")
@@ -1151,7 +1145,7 @@ const ten_days =
   "priority 0\nruns 2127-03-01..2127-03-10\nline S1\ntrain 1 05:16 05:48 Bern - Thun\n"
 
 fn with_ten_days(scene: fn()) {
-  scenarios.run(main, autostart: false, files: [("net/timetables/regular.txt", ten_days)], scene)
+  with_files([("net/timetables/regular.txt", ten_days)], scene)
 }
 
 test "a corrected date says that the shelved base would govern again" with scenarios {
@@ -1245,13 +1239,7 @@ test "only the valid timetables in plain files on the shelf are mentioned" with 
     write_file("net/shelf/2026/fair", fair)
     write_file("net/shelf/latin", concat([fair, "# Z", [0xfc], "rich"]))
     write_file("net/shelf/typo", "{fair}trian")
-    main_host().run_function(
-      () => file_details.make_symlink_below(
-        io.Folder.open_to_edit("net"),
-        "shelf/link",
-        "2026/fair",
-      )
-    )
+    link_by_hand("shelf/link", "2026/fair")
     outcome = run_command(command)
     expect (outcome.exit_code, outcome.stderr) == (0, "")
     expect sections_of(outcome.stdout, "Shelved, but")
@@ -1267,7 +1255,7 @@ test "a file in the shelf's place is an empty shelf, but one that can't be read 
 
     remove_file("net/shelf")
     write_file("net/shelf/works", works)
-    main_host().run_function(() => file_details.chmod("net/shelf/works", 0))
+    set_mode("net/shelf/works", 0)
     expect run_command("apply net") == failure("net/shelf/works: access is denied")
     expect names_in("net") == ["shelf", "timetables"]
   })
@@ -1300,7 +1288,8 @@ const released_draft_report = """
 
   """
 
-fn expect_approval(text: Str, options: Str, ending: Str) {
+// Approves this very text, and expects `apply` to print it and then `ending`.
+fn expect_approved_output(text: Str, options: Str, ending: Str) {
   write_file("ok", text)
   expect run_command("{apply_approved}{options}") == CommandResult { stdout: "{text}\n{ending}" }
 }
@@ -1310,7 +1299,11 @@ test "a draft retires no file until its days are released" with scenarios {
   to_shelve = "To shelve, with no remaining date to govern:\n"
   with_ten_days(() => {
     write_file("net/timetables/holiday.txt", holiday)
-    expect_approval(holiday_report, "", "Linked 10 days, and unlinked 0.\nShelved 0 files.\n")
+    expect_approved_output(
+      holiday_report,
+      "",
+      "Linked 10 days, and unlinked 0.\nShelved 0 files.\n",
+    )
 
     for (name, head) in [
       ("draft.txt", "priority 20\nruns 2127-03-08..2127-03-10"),
@@ -1321,12 +1314,12 @@ test "a draft retires no file until its days are released" with scenarios {
     }
 
     write_file("net/timetables/old-bus.txt", "priority 5\nruns 2020-08-01\nline EV1\n")
-    expect_approval(
+    expect_approved_output(
       "Days changed: 0\n",
       " --until 2127-03-05",
       "{to_shelve}  spare.txt\n\nLinked 0 days, and unlinked 0.\nShelved 1 file.\n",
     )
-    expect_approval(
+    expect_approved_output(
       released_draft_report,
       " --until 2127-03-10",
       "{to_shelve}  fair.txt\n  holiday.txt\n  old-bus.txt\n\n"
@@ -1407,7 +1400,7 @@ test "a past day's link stops no apply where it can't be followed" with scenario
   with_tool(() => {
     expect_apply()
     write_file("net/private/notes", "mine")
-    main_host().run_function(() => file_details.chmod("net/private", 0))
+    set_mode("net/private", 0)
     link_by_hand("days/2027-02-01", target)
     write_file("net/timetables/regular", regular.replace("06:08", "06:09"))
     expect_apply()
@@ -1420,7 +1413,7 @@ test "a later link isn't in the way just because its path has a date in it" with
     write_file("net/manual/2027-03-01/S1.txt", "by hand")
     link_by_hand("days/2027-03-03", "../manual/2027-03-01")
     write_file("net/timetables/regular", regular.replace("06:08", "06:09"))
-    expect_approved_apply(" --until 2027-03-02")
+    approve_and_apply(" --until 2027-03-02")
     expect s1_on("2027-03-03") == "by hand"
   })
 }
@@ -1478,7 +1471,7 @@ test "whatever fails, a day has a folder while its set is rebuilt" with scenario
   set_time_limit(120s)
   with_tool(() => {
     expect_apply()
-    set = (link_of(1) else panic("it was linked")).replace("..", "net")
+    set = set_of(1)
     write_file("{set}/notes", "by hand")
 
     _ = simulate(except: [:clock_jump], () => run_command("apply net"))
@@ -1737,8 +1730,7 @@ type History = List<(Edits, Bool, Pause)> where it.size <= 8
 test "the disk and the report match a model, as files and the clock change" (history: History)
     with scenarios {
   set_time_limit(120s)
-  scenarios.run(main, autostart: false, files: [("net/timetables/.keep", "")], () => {
-    remove_file("net/timetables/.keep")
+  with_no_timetables(() => {
     var expected = Expected {}
     for (edits, is_approved, pause) in history {
       run_round(edit expected, edits, is_approved, pause)
@@ -1755,8 +1747,7 @@ test "the disk and the report match the model when runs stop at different dates"
   releases: Releases,
 ) with scenarios {
   set_time_limit(120s)
-  scenarios.run(main, autostart: false, files: [("net/timetables/.keep", "")], () => {
-    remove_file("net/timetables/.keep")
+  with_no_timetables(() => {
     var expected = Expected {}
     run_round(edit expected, first, false, :no_time)  // This gives the later days links to keep.
     for (edits, is_approved, pause, ahead) in releases {
@@ -1776,8 +1767,7 @@ test "the shelved files that are mentioned match the model, whatever is on the s
   until: model.SmallDay?,
 ) with scenarios {
   set_time_limit(120s)
-  scenarios.run(main, autostart: false, files: [("net/timetables/.keep", "")], () => {
-    remove_file("net/timetables/.keep")
+  with_no_timetables(() => {
     var expected = Expected {}
     run_round(edit expected, [], false, pause)
     for name, file in shelf {
@@ -1806,7 +1796,7 @@ const tangled_days: List<TangledDay> = [1, 2, 3, 4, 5, 6]
 // of each day's old set.
 fn with_tangle(tangle: Tangle, scene: fn([Text])) {
   files = [("net/timetables/.keep", ""), ("net/manual/days/2027-03-03/S1.txt", "by hand")]
-  scenarios.run(main, autostart: false, files: files.map(x => (x.0, x.1.bytes)), () => {
+  with_files(files.map(x => (x.0, x.1.bytes)), () => {
     write_services(tangle.before)
     expect_apply()
     sets: List<Text> =
@@ -2052,7 +2042,7 @@ test "a folder in a link's place stops apply before it writes its record or a se
 test "a file from Windows is reported, with a code for its control character" with scenarios {
   weekend = "\u{feff}# Long weekends\r\npriority 0\r\nruns 2127-03-01..2127-03-10 fri-mon\r\n"
     + "line s1\r\ntrain 1 25:10 01:42 Bern\u{1b} - Thun\r\n"
-  scenarios.run(main, autostart: false, files: [("net/timetables/weekend.txt", weekend)], () => {
+  with_files([("net/timetables/weekend.txt", weekend)], () => {
     expect_report("""
       S1: (none) -> weekend.txt
         + train 1 25:10 01:42 Bern\\u\{1b} - Thun
