@@ -8,70 +8,32 @@ import server/scenarios {
 }
 import ./model { Files, SmallFile, SmallNumber }
 import ./samples { march }
+import ./end_to_end/machine {
+  Substitute, apply_approved, approve, approve_and_apply, expect_apply, expect_approved_output,
+  expect_refusal, expect_report, failure, folder_on, link_by_hand, link_of, names_in, s1_on,
+  sections_of, set_mode, set_name_of, set_of, snapshot, substitute, would_follow,
+}
+import ./end_to_end/networks {
+  bus, carnival, first_preview, first_report, prepare_every_kind_of_change, regular, regular_day,
+  regular_s1, regular_s3, sleeper, ten_days, with_no_timetables, with_ten_days, with_three_days,
+  works, works_day,
+}
 import ./tangles { Service, Services, Tangle, TangledDay, date_of }
 
-const regular = """
-  priority 0
-  runs 2027-02-01..2027-03-03
-  line S1
-  train 1 23:46 00:18 Bern - Thun
-  line S3
-  train 3 05:30 06:08
-  """
-const works = "priority 20\nruns 2027-03-02\nrequires bus\nline S1"
-const bus = "priority 20\nruns 2027-03-02\nline EV1\ntrain 9 28:50 05:30"
-const carnival = "priority 10\nruns 2027-02-11\nline S1"
-
-fn with_files(files: [(Str, [u8])], scene: fn()) {
+pub fn with_files(files: [(Str, [u8])], scene: fn()) {
   scenarios.run(main, autostart: false, files: files, scene)
 }
 
-fn with_tool(scene: fn()) {
-  with_files(
-    [
-      ("net/timetables/regular", regular),
-      ("net/timetables/works", works),
-      ("net/timetables/bus", bus),
-      ("net/timetables/carnival", carnival),
-    ],
-    scene,
-  )
-}
-
-fn with_no_timetables(scene: fn()) {
-  with_files([("net/timetables/.keep", "")], () => {
-    remove_file("net/timetables/.keep")
-    scene()
-  })
-}
-
-const example_preview = """
-  From operating day 2027-03-01: 2 distinct sets
-
-  Set 9befcd381db23248, 2 days:
-    regular: S1, S3
-    on 2027-03-01..2027-03-03 mon,wed
-
-  Set edcb7f479dec2654, 1 day, like the first except:
-    bus: EV1
-    works: S1
-    on 2027-03-02
-
-  To shelve, with no remaining date to govern:
-    carnival
-
-  """
-
 test "preview lists the sets and the files to shelve, and skips backups" with scenarios {
-  with_tool(() => {
+  with_three_days(() => {
     write_file("net/timetables/works~", works)
     write_file("net/timetables/.works.swp", [0xff])
-    expect run_command("preview net") == CommandResult { stdout: example_preview }
+    expect run_command("preview net") == CommandResult { stdout: first_preview }
   })
 }
 
 test "preview explains blocked days, and shows gaps in the service" with scenarios {
-  with_tool(() => {
+  with_three_days(() => {
     write_file("net/timetables/fair", "priority 5\nruns 2027-03-05\nline S1")
     write_file("net/timetables/race", "priority 5\nruns 2027-03-05\nline S1")
     write_file(
@@ -103,7 +65,7 @@ test "preview explains blocked days, and shows gaps in the service" with scenari
 }
 
 test "preview names a usual line that doesn't run" with scenarios {
-  with_tool(() => {
+  with_three_days(() => {
     write_file("net/timetables/fair", "priority 5\nruns 2027-03-04\nline S1")
     expect run_command("preview net").stdout
       .contains("  fair: S1\n  not running: S3\n  on 2027-03-04\n")
@@ -111,7 +73,7 @@ test "preview names a usual line that doesn't run" with scenarios {
 }
 
 test "the clock is read in Swiss time" with scenarios {
-  with_tool(() => {
+  with_three_days(() => {
     move_clock(18h + 58m)
     expect run_command("preview net").stdout.starts_with("From operating day 2027-03-01")
     move_clock(3m)
@@ -122,7 +84,7 @@ test "the clock is read in Swiss time" with scenarios {
 test "a day ends at 05:00 on the wall clock, also when the clocks change" with scenarios {
   // The hours from the test's start until 05:00 on March 28 and on October 31.
   (hours, ending, next) = each((27 * 24 - 6, "03-27", "03-28"), (244 * 24 - 5, "10-30", "10-31"))
-  with_tool(() => {
+  with_three_days(() => {
     move_clock(1h * hours - 2m)
     expect run_command("preview net").stdout.starts_with("From operating day 2027-{ending}")
     move_clock(3m)
@@ -130,12 +92,8 @@ test "a day ends at 05:00 on the wall clock, also when the clocks change" with s
   })
 }
 
-fn failure(message: Str) -> CommandResult {
-  CommandResult { exit_code: 2, stderr: "dayfolders: {message}\n" }
-}
-
 test "input that can't be read exits with 2" with scenarios {
-  with_tool(() => {
+  with_three_days(() => {
     expect run_command("preview nowhere") == failure("nowhere: no such file or folder")
     expect run_command("preview net --at noon").exit_code == 2
     write_file("net/timetables/typo", "priority 1\npriority 2")
@@ -143,54 +101,15 @@ test "input that can't be read exits with 2" with scenarios {
   })
 }
 
-const regular_s1 = "# from regular\nline S1\ntrain 1 23:46 00:18 Bern - Thun\n"
-const regular_s3 = "# from regular\nline S3\ntrain 3 05:30 06:08\n"
-const regular_day = "S1.txt\n{regular_s1}S3.txt\n{regular_s3}"
-
-const works_day = "EV1.txt\n# from bus\nline EV1\ntrain 9 28:50 05:30\n"
-  + "S1.txt\n# from works\nline S1\nS3.txt\n{regular_s3}"
-
-fn names_in(folder: Path) -> List<Text> { main_host().run_function(() => io.list_names(folder)) }
-
-fn link_of(day: Int) -> Text? {
-  main_host().run_function(() => {
-    target = file_details.link_target(
-      "net/days/2027-03-0{day}"
-    ) catch io.Error { reason: :missing, .. } {
-      return none
-    }
-
-    target.utf8()
-  })
-}
-
-// The names and contents of the files that a reader finds for this day of March.
-fn published(day: Int) -> Text? {
-  set = (try link_of(day)).trim_prefix("../sets/")
-  var listing = ""
-  for name in names_in("net/sets/{set}") {
-    // read_file would find a hard-linked file under only one of its names.
-    contents = main_host().run_function(() => io.read_text("net/sets/{set}/{name}"))
-    listing.add("{name}\n{contents}")
-  }
-
-  listing
-}
-
-fn expect_apply(exit_code: Int = 0, options: Str = "") {
-  outcome = run_command("apply net{options}")
-  expect (outcome.exit_code, outcome.stderr) == (exit_code, "")
-}
-
 test "apply links each day, and identical days share a folder" with scenarios {
-  with_tool(() => {
+  with_three_days(() => {
     expect run_command("apply net") == CommandResult {
-      stdout: "{example_preview}\nLinked 3 days, and unlinked 0.\nShelved 1 file.\n",
+      stdout: "{first_preview}\nLinked 3 days, and unlinked 0.\nShelved 1 file.\n",
     }
 
     expect names_in("net/days") == ["2027-03-01", "2027-03-02", "2027-03-03"]
-    expect published(1) == regular_day
-    expect published(2) == works_day
+    expect folder_on(1) == regular_day
+    expect folder_on(2) == works_day
     expect link_of(3) == link_of(1)
     expect run_command("apply net").stdout
       .ends_with("\nLinked 0 days, and unlinked 0.\nShelved 0 files.\n")
@@ -198,7 +117,7 @@ test "apply links each day, and identical days share a folder" with scenarios {
 }
 
 test "a run whose reader has gone says so, and changes nothing" with scenarios {
-  with_tool(() => {
+  with_three_days(() => {
     process = start_command(each("apply net", "preview net", "changes net"))
     process.close_output()
     expect process.wait_for_exit(10s) == 2
@@ -208,18 +127,18 @@ test "a run whose reader has gone says so, and changes nothing" with scenarios {
 }
 
 test "days stay apart if their files differ only by a name that can't be shown" with scenarios {
-  with_tool(() => {
+  with_three_days(() => {
     write_file("net/timetables/fair\u{1}", "priority 5\nruns 2027-03-01\nline S1")
     write_file("net/timetables/fair\u{2}", "priority 5\nruns 2027-03-03\nline S1")
     expect_apply()
     expect link_of(1) != link_of(3)
-    expect published(each(1, 3)) == "S1.txt\n# from fair\u{fffd}\nline S1\nS3.txt\n{regular_s3}"
+    expect folder_on(each(1, 3)) == "S1.txt\n# from fair\u{fffd}\nline S1\nS3.txt\n{regular_s3}"
     expect run_command("apply net").stdout.contains("Linked 0 days")
   })
 }
 
 test "a day loses its link when it's blocked, or when no line runs any more" with scenarios {
-  with_tool(() => {
+  with_three_days(() => {
     expect_apply()
     remove_file("net/timetables/bus")
     write_file("net/timetables/regular", regular.replace("03-03", "03-02"))
@@ -228,18 +147,18 @@ test "a day loses its link when it's blocked, or when no line runs any more" wit
 
     write_file("net/timetables/bus", bus)
     expect_apply()
-    expect published(2) == works_day
+    expect folder_on(2) == works_day
   })
 }
 
 test "an edit changes the remaining days, and not the past ones" with scenarios {
-  with_tool(() => {
+  with_three_days(() => {
     expect_apply()
     move_clock(24h)
     write_file("net/timetables/regular", regular.replace("05:30", "05:31"))
     expect_apply()
-    expect published(1) == regular_day
-    expect published(3) == regular_day.replace("05:30", "05:31")
+    expect folder_on(1) == regular_day
+    expect folder_on(3) == regular_day.replace("05:30", "05:31")
   })
 }
 
@@ -251,58 +170,39 @@ test "a set that was changed by hand is rebuilt" with scenarios {
     ("S1.txt", "S1.txt/inside"),
   )
   can_swap = each(true, false)
-  with_tool(() => {
+  with_three_days(() => {
     main_host().edit_disk(disk => { disk.supports_swaps = can_swap })
     expect_apply()
     set = set_of(1)
     if removed != "" { remove_file("{set}/{removed}") }
     write_file("{set}/{added}", "wrong")
     expect_apply()
-    expect published(1) == regular_day
-    expect published(2) == works_day
+    expect folder_on(1) == regular_day
+    expect folder_on(2) == works_day
     expect names_in("net/sets").size == 2
   })
 }
 
 test "a day has its rebuilt folder even if the old one can't be deleted" with scenarios {
   can_swap = each(true, false)
-  with_tool(() => {
+  with_three_days(() => {
     main_host().edit_disk(disk => { disk.supports_swaps = can_swap })
     expect_apply()
     write_file("{set_of(1)}/locked/notes", "by hand")
     set_mode("{set_of(1)}/locked", 0o555)
     expect run_command("apply net").exit_code == 2
-    expect published(1) == regular_day
+    expect folder_on(1) == regular_day
   })
-}
-
-type Substitute = nothing | file | folder | link_to_original | broken_link
-
-// Moves an entry below net/ to net/original, and puts something else in its place.
-fn substitute(path: Str, kind: Substitute) {
-  place = path.trim_prefix("net/")
-  main_host().run_function(() => io.Folder.open_to_edit("net").rename(place, "original"))
-  match kind {
-    :nothing => {}
-    :file => write_file(path, "wrong")
-    :folder => main_host().run_function(() => io.make_folders(system.any_path(path)))
-    :link_to_original => link_by_hand(place, "../".repeat(place.count("/")) + "original")
-    :broken_link => link_by_hand(place, "nowhere")
-  }
-}
-
-fn set_mode(path: Str, mode: u16) {
-  main_host().run_function(() => file_details.chmod(system.any_path(path), mode))
 }
 
 test "a set is rebuilt, whatever has taken its place or its file's" with scenarios {
   (inside, kind, can_swap) = (each("", "/S1.txt"), each(Substitute.all), each(true, false))
-  with_tool(() => {
+  with_three_days(() => {
     main_host().edit_disk(disk => { disk.supports_swaps = can_swap })
     expect_apply()
     substitute(set_of(1) + inside, kind)
     expect_apply()
-    expect published(1) == regular_day
+    expect folder_on(1) == regular_day
     expect names_in("net/sets").size == 2
     expect read_file(if inside == "" { "net/original/S1.txt" } else { "net/original" })
       == regular_s1
@@ -310,7 +210,7 @@ test "a set is rebuilt, whatever has taken its place or its file's" with scenari
 }
 
 test "nothing is changed if a file has a mistake, or a folder is in a link's place" with scenarios {
-  with_tool(() => {
+  with_three_days(() => {
     write_file("net/timetables/typo", "")
     expect run_command("apply net") == failure(`typo: the file has no "priority" row`)
     expect names_in("net") == ["timetables"]
@@ -325,7 +225,7 @@ test "nothing is changed if a file has a mistake, or a folder is in a link's pla
 }
 
 test "a companion isn't lost in a comment that ends with a lone CR" with scenarios {
-  with_tool(() => {
+  with_three_days(() => {
     remove_file("net/timetables/bus")
     write_file("net/timetables/works", works.replace("requires", "# By bus to Thun\rrequires"))
     expect run_command("apply net") == failure("works:3: a row has to end with LF or CR LF")
@@ -334,7 +234,7 @@ test "a companion isn't lost in a comment that ends with a lone CR" with scenari
 }
 
 test "a change is shelved only after its last bus, and its day can still be read" with scenarios {
-  with_tool(() => {
+  with_three_days(() => {
     move_clock(43h + 15m)  // It's 05:15 on March 3, and the bus of March 2 arrives at 05:30.
     expect_apply()
     expect names_in("net/shelf") == ["carnival"]
@@ -342,15 +242,12 @@ test "a change is shelved only after its last bus, and its day can still be read
     expect_apply()
     expect names_in("net/timetables") == ["regular"]
     expect read_file("net/shelf/works") == works
-    expect published(2) == works_day
+    expect folder_on(2) == works_day
   })
 }
 
-// Its train leaves on March 2, and arrives at 09:10 on March 3.
-const sleeper = "priority 0\nruns 2027-03-02\nline NJ\ntrain 7 21:40 09:10"
-
 test "a day that a run found over isn't reopened by a train that's added later" with scenarios {
-  with_tool(() => {
+  with_three_days(() => {
     expect_apply()
     move_clock(44h)  // It's 06:00 on March 3.
     expect_apply()
@@ -366,38 +263,38 @@ test "a day that a run found over isn't reopened by a train that's added later" 
         on 2027-03-02
 
       """)
-    expect published(2) == works_day
+    expect folder_on(2) == works_day
 
     // The new file still isn't shelved until its train has arrived.
     expect names_in("net/timetables") == ["regular", "sleeper"]
     move_clock(4h)
     expect_apply()
     expect names_in("net/timetables") == ["regular"]
-    expect published(2) == works_day
+    expect folder_on(2) == works_day
   })
 }
 
 test "a clock that's set back reopens no day" with scenarios {
-  with_tool(() => {
+  with_three_days(() => {
     expect_apply()
     move_clock(44h)
     expect_apply()
     move_clock(-2h)  // It's 04:00 on March 3.
     expect_apply()
-    expect published(2) == works_day
+    expect folder_on(2) == works_day
 
     move_clock(-5h)
     expect run_command(each("apply net", "preview net", "changes net")) == failure(
       "net/first-open-day: 2027-03-03 is still to come, so correct the clock or this date"
     )
-    expect published(2) == works_day
+    expect folder_on(2) == works_day
     expect run_command("preview net --at 2027-03-02T12:00").stdout
       .starts_with("From operating day 2027-03-02")
   })
 }
 
 test "a damaged record of the closed days stops the run" with scenarios {
-  with_tool(() => {
+  with_three_days(() => {
     write_file("net/first-open-day", each("", "2027-03", "yesterday"))
     expect run_command("apply net")
       == failure("net/first-open-day: expected a date such as 2027-03-01")
@@ -406,7 +303,7 @@ test "a damaged record of the closed days stops the run" with scenarios {
 }
 
 test "nothing on the shelf is overwritten" with scenarios {
-  with_tool(() => {
+  with_three_days(() => {
     write_file("net/shelf/carnival", "2025")
     write_file("net/shelf/carnival.2", "2026")
     expect_apply()
@@ -417,7 +314,7 @@ test "nothing on the shelf is overwritten" with scenarios {
 }
 
 test "a set is removed once no link leads to it" with scenarios {
-  with_tool(() => {
+  with_three_days(() => {
     expect_apply()
     write_file("net/sets/notes", "mine")
     move_clock(24h)
@@ -429,7 +326,7 @@ test "a set is removed once no link leads to it" with scenarios {
 }
 
 test "a link that was made by hand keeps its set, and other entries in days/ stay" with scenarios {
-  with_tool(() => {
+  with_three_days(() => {
     expect_apply()
     works_set = set_name_of(2)
     link_by_hand("days/works", "../sets/{works_set}")
@@ -442,40 +339,8 @@ test "a link that was made by hand keeps its set, and other entries in days/ sta
   })
 }
 
-const first_report = """
-  EV1: (none) -> bus
-    + train 9 28:50 05:30
-    on 2027-03-02
-
-  S1: (none) -> regular
-    + train 1 23:46 00:18 Bern - Thun
-    on 2027-03-01..2027-03-03 mon,wed
-
-  S1: (none) -> works
-    on 2027-03-02
-
-  S3: (none) -> regular
-    + train 3 05:30 06:08
-    on 2027-03-01..2027-03-03
-
-  Days changed: 3
-
-  """
-
-fn expect_report(text: Str, options: Str = "") {
-  expect run_command("changes net{options}") == CommandResult { stdout: text }
-}
-
-fn set_name_of(day: Int) -> Text {
-  link = link_of(day) else panic("it was linked")
-  link.strip_prefix("../sets/") else panic("apply made the link")
-}
-
-// The path of the set that this day of March links to.
-fn set_of(day: Int) -> Text { "net/sets/{set_name_of(day)}" }
-
 test "changes only reads, and finds nothing straight after an apply" with scenarios {
-  with_tool(() => {
+  with_three_days(() => {
     expect_report(first_report)
     expect names_in("net") == ["timetables"]
     expect_apply()
@@ -484,7 +349,7 @@ test "changes only reads, and finds nothing straight after an apply" with scenar
 }
 
 test "changes leaves out the days that are past or closed" with scenarios {
-  with_tool(() => {
+  with_three_days(() => {
     expect_apply()
     write_file("net/timetables/regular", regular.replace("05:30", "05:31"))
     retimed = "S3: regular -> regular\n  - train 3 05:30 06:08\n  + train 3 05:31 06:08\n"
@@ -505,7 +370,7 @@ test "changes leaves out the days that are past or closed" with scenarios {
 }
 
 test "changes shows what was edited by hand in a day's folder" with scenarios {
-  with_tool(() => {
+  with_three_days(() => {
     expect_apply()
     remove_file("{set_of(2)}/S1.txt")
     remove_file("{set_of(2)}/EV1.txt")
@@ -533,7 +398,7 @@ test "changes shows what was edited by hand in a day's folder" with scenarios {
 }
 
 test "changes ignores the entries that aren't a line's file" with scenarios {
-  with_tool(() => {
+  with_three_days(() => {
     expect_apply()
     for name in [
       "notes.txt", "s1.txt", "S1 copy.txt", "S1.txt~", ".S1.txt", "S9", "S8.txt/S7.txt",
@@ -547,7 +412,7 @@ test "changes ignores the entries that aren't a line's file" with scenarios {
 
 test "a day's folder counts as empty if anything else is in its set's place" with scenarios {
   (inside, kind) = (each("", "/S3.txt"), each(Substitute.all))
-  with_tool(() => {
+  with_three_days(() => {
     expect_apply()
     substitute(set_of(2) + inside, kind)
     others = "EV1: (none) -> bus\n  + train 9 28:50 05:30\n  on 2027-03-02\n\n"
@@ -571,7 +436,7 @@ test "a link that was made by hand counts by where it leads" with scenarios {
     ("../timetables", false),
     ("../SET/S1.txt", false),
   )
-  with_tool(() => {
+  with_three_days(() => {
     expect_apply()
     link_by_hand("days/2027-03-09", written.replace("SET", "sets/{set_name_of(1)}"))
     going = "S1: regular -> (none)\n  - train 1 23:46 00:18 Bern - Thun\n  on 2027-03-09\n\n"
@@ -581,7 +446,7 @@ test "a link that was made by hand counts by where it leads" with scenarios {
 }
 
 test "a blocked day is withdrawn even if its link leads to no set" with scenarios {
-  with_tool(() => {
+  with_three_days(() => {
     expect_apply()
     substitute(set_of(2), :nothing)
     remove_file("net/timetables/bus")
@@ -600,7 +465,7 @@ test "whatever stops apply before it changes anything stops changes too" with sc
     ("first-open-day", "yesterday"),
     ("first-open-day", "2027-03-02"),
   )
-  with_tool(() => {
+  with_three_days(() => {
     write_file("net/{path}", contents)
     outcome = run_command("changes net")
     expect (outcome.exit_code, outcome.stdout) == (2, "")
@@ -608,41 +473,21 @@ test "whatever stops apply before it changes anything stops changes too" with sc
   })
 }
 
-const apply_approved = "apply net --approved ok"
-
-fn approve(options: Str = "") { write_file("ok", run_command("changes net{options}").stdout) }
-
-// Every entry below net/, with its size, time and inode.
-fn snapshot() -> List<(Text, io.Stat)> {
-  main_host().run_function(
-    () => io.Folder.open_to_read("net").walk("", _ => true).map(entry => (entry.name, entry.stat))
-  )
-}
-
-fn expect_refusal(
-  message: Str = "the changes aren't the ones approved, so nothing was changed",
-  options: Str = "",
-) {
-  before = snapshot()
-  expect run_command("{apply_approved}{options}") == failure(message)
-  expect snapshot() == before
-}
-
 test "an approved apply prints the report, the files to shelve and its last rows" with scenarios {
-  with_tool(() => {
+  with_three_days(() => {
     write_file("ok", first_report.replace("\n", each("\n", "\r\n")))
     expect run_command(apply_approved) == CommandResult {
       stdout: "{first_report}\nTo shelve, with no remaining date to govern:\n  carnival\n\n"
         + "Linked 3 days, and unlinked 0.\nShelved 1 file.\n",
     }
 
-    expect (published(1), published(2)) == (regular_day, works_day)
+    expect (folder_on(1), folder_on(2)) == (regular_day, works_day)
     expect_refusal()  // Those changes have been made.
   })
 }
 
 test "an approval that's unreadable or isn't the report changes nothing" with scenarios {
-  with_tool(() => {
+  with_three_days(() => {
     expect_refusal("ok: no such file or folder")
     write_file("ok", concat([first_report, [0xff]]))
     expect_refusal()
@@ -654,7 +499,7 @@ type Event = timetable_edited | day_ended | set_edited | applied
 
 test "an approval lapses if the changes are no longer the same" with scenarios {
   event = each(Event.all)
-  with_tool(() => {
+  with_three_days(() => {
     prepare_every_kind_of_change()
     approve()
     match event {
@@ -670,7 +515,7 @@ test "an approval lapses if the changes are no longer the same" with scenarios {
 
 test "an approval doesn't fit a train that differs only in a control character" with scenarios {
   (approved, other) = each(("\t", "\u{1}"), ("\u{1}", "\u{2}"), ("\u{1}", `\u{1}`))
-  with_tool(() => {
+  with_three_days(() => {
     write_file("net/timetables/bus", "{bus} Bern{approved}Thun")
     approve()
     write_file("net/timetables/bus", "{bus} Bern{other}Thun")
@@ -679,7 +524,7 @@ test "an approval doesn't fit a train that differs only in a control character" 
 }
 
 test "an approved apply whose reader has gone changes nothing" with scenarios {
-  with_tool(() => {
+  with_three_days(() => {
     approve()
     process = start_command(apply_approved)
     process.close_output()
@@ -691,7 +536,7 @@ test "an approved apply whose reader has gone changes nothing" with scenarios {
 test "an edit at any point of an approved apply isn't published" with scenarios {
   set_time_limit(120s)
   operation = each(1..=200)
-  with_tool(() => {
+  with_three_days(() => {
     approve()
     (outcome, edited) = sim.pause_at_file_operation(
       operation,
@@ -704,7 +549,7 @@ test "an edit at any point of an approved apply isn't published" with scenarios 
     if outcome.stdout.is_empty() {
       expect (outcome.exit_code, names_in("net")) == (2, ["timetables"])
     } else {
-      expect [1, 2, 3].map(day => published(day) else "") == [regular_day, works_day, regular_day]
+      expect [1, 2, 3].map(day => folder_on(day) else "") == [regular_day, works_day, regular_day]
     }
   })
 }
@@ -850,7 +695,7 @@ test "a season's edits are reported, approved and published" with scenarios {
 }
 
 test "a preview up to a date shows just those days, and the usual files to shelve" with scenarios {
-  with_tool(() => {
+  with_three_days(() => {
     expected = """
       From operating day 2027-03-01 until 2027-03-01: 1 distinct set
 
@@ -867,16 +712,16 @@ test "a preview up to a date shows just those days, and the usual files to shelv
 }
 
 test "a date beyond every calendar only changes the preview's first row" with scenarios {
-  with_tool(() => {
+  with_three_days(() => {
     expect run_command("preview net --until 9999-12-31")
-      == CommandResult { stdout: example_preview.replace("03-01:", "03-01 until 9999-12-31:") }
+      == CommandResult { stdout: first_preview.replace("03-01:", "03-01 until 9999-12-31:") }
     expect_report(first_report, " --until 9999-12-31")
   })
 }
 
 test "an --until that isn't a date, or isn't open any more, changes nothing" with scenarios {
   command = each("preview net", "changes net", "apply net", apply_approved)
-  with_tool(() => {
+  with_three_days(() => {
     move_clock(44h)  // It's 06:00 on March 3.
     expect_apply()
     write_file("net/timetables/sleeper", sleeper)  // So March 2 is closed, but isn't over.
@@ -898,7 +743,7 @@ test "an --until that isn't a date, or isn't open any more, changes nothing" wit
 }
 
 test "later days keep their links, sets and files, even if they're out of date" with scenarios {
-  with_tool(() => {
+  with_three_days(() => {
     prepare_every_kind_of_change()
     remove_file("net/timetables/bus")  // That blocks March 2.
     write_file("net/timetables/summer", "priority 5\nruns 2027-03-04..2027-03-05\nline S1")
@@ -906,9 +751,9 @@ test "later days keep their links, sets and files, even if they're out of date" 
     later = (link_of(2), link_of(3))
     expect_apply(options: " --until 2027-03-01")
 
-    expect published(1) == regular_day.replace("06:08", "06:09")
+    expect folder_on(1) == regular_day.replace("06:08", "06:09")
     expect (link_of(2), link_of(3)) == later
-    expect (published(2), published(3)) == (works_day, regular_day)
+    expect (folder_on(2), folder_on(3)) == (works_day, regular_day)
     expect link_of(4) is none
     expect read_file("net/days/2027-03-05") == "by hand"
     expect names_in("net/timetables") == ["regular", "summer", "works"]
@@ -916,22 +761,15 @@ test "later days keep their links, sets and files, even if they're out of date" 
   })
 }
 
-// Approves whatever `changes` reports now, and expects `apply` to publish all of it.
-fn approve_and_apply(options: Str) {
-  approve(options)
-  expect_apply(options: " --approved ok{options}")
-  expect_report("Days changed: 0\n", options)
-}
-
 test "only a plain apply repairs a set for the days after --until" with scenarios {
   is_approved = each(true, false)
-  with_tool(() => {
+  with_three_days(() => {
     expect_apply()
     shared = link_of(3)
     remove_file("{set_of(3)}/S1.txt")
     if is_approved {
       approve_and_apply(" --until 2027-03-02")
-      expect published(3) == "S3.txt\n{regular_s3}"
+      expect folder_on(3) == "S3.txt\n{regular_s3}"
 
       // The next run finds the same new name.
       renamed = link_of(1)
@@ -939,32 +777,32 @@ test "only a plain apply repairs a set for the days after --until" with scenario
       expect link_of(1) == renamed
     } else {
       expect_apply(options: " --until 2027-03-02")
-      expect (link_of(1), published(3)) == (shared, regular_day)
+      expect (link_of(1), folder_on(3)) == (shared, regular_day)
     }
 
-    expect (published(1), published(2), link_of(3)) == (regular_day, works_day, shared)
+    expect (folder_on(1), folder_on(2), link_of(3)) == (regular_day, works_day, shared)
 
     approve_and_apply(" --until 2027-03-03")
-    expect (link_of(1), link_of(3), published(3)) == (shared, shared, regular_day)
+    expect (link_of(1), link_of(3), folder_on(3)) == (shared, shared, regular_day)
     expect names_in("net/sets").size == 2
   })
 }
 
 test "an approved apply leaves a later day's set, whatever has taken its place" with scenarios {
   (inside, kind) = (each("", "/S1.txt"), each(Substitute.all))
-  with_tool(() => {
+  with_three_days(() => {
     expect_apply()
     substitute(set_of(3) + inside, kind)
     unapproved = run_command("changes net --at 2027-03-03T12:00").stdout
     expect unapproved.ends_with("Days changed: 1\n")
     approve_and_apply(" --until 2027-03-02")
-    expect published(1) == regular_day
+    expect folder_on(1) == regular_day
     expect_report(unapproved)
   })
 }
 
 test "an approved apply spares a renamed set too, once that's been edited" with scenarios {
-  with_tool(() => {
+  with_three_days(() => {
     remove_file("net/timetables/works")
     remove_file("net/timetables/bus")
     expect_apply()
@@ -973,14 +811,14 @@ test "an approved apply spares a renamed set too, once that's been edited" with 
       approve_and_apply(" --until 2027-03-0{day - 1}")
     }
 
-    expect published(1) == regular_day
-    for day in [2, 3] { expect published(day) == "{regular_day}S9.txt\ntrain {day}" }
+    expect folder_on(1) == regular_day
+    for day in [2, 3] { expect folder_on(day) == "{regular_day}S9.txt\ntrain {day}" }
   })
 }
 
 test "no apply changes a link that a later day leads through" with scenarios {
   target = each("2027-03-01", "../days/2027-03-01/", "monday")
-  with_tool(() => {
+  with_three_days(() => {
     expect_apply()
     link_by_hand("days/monday", "2027-03-01")
     link_by_hand("days/2027-03-08", "2027-03-08")
@@ -1141,13 +979,6 @@ test "a season is published up to a date, while its later days are drafted" with
   })
 }
 
-const ten_days =
-  "priority 0\nruns 2127-03-01..2127-03-10\nline S1\ntrain 1 05:16 05:48 Bern - Thun\n"
-
-fn with_ten_days(scene: fn()) {
-  with_files([("net/timetables/regular.txt", ten_days)], scene)
-}
-
 test "a corrected date says that the shelved base would govern again" with scenarios {
   closure = "priority 20\nruns 2127-03-01..2127-03-20\nline S1\n"
   closing = "S1: (none) -> closure.txt\n  on 2127-03-01..2127-03-20\n\nDays changed: 20\n"
@@ -1234,7 +1065,7 @@ test "each shelved file that would govern has a section, after the blocked days"
 test "only the valid timetables in plain files on the shelf are mentioned" with scenarios {
   fair = "priority 9\nruns 2027-03-03\nline S1\n"
   command = each("preview net", "changes net", "apply net")
-  with_tool(() => {
+  with_three_days(() => {
     write_file("net/shelf/fair\u{1b}~", fair)
     write_file("net/shelf/2026/fair", fair)
     write_file("net/shelf/latin", concat([fair, "# Z", [0xfc], "rich"]))
@@ -1249,7 +1080,7 @@ test "only the valid timetables in plain files on the shelf are mentioned" with 
 
 test "a file in the shelf's place is an empty shelf, but one that can't be read stops the run"
     with scenarios {
-  with_tool(() => {
+  with_three_days(() => {
     write_file("net/shelf", works)
     expect_report(first_report)
 
@@ -1287,12 +1118,6 @@ const released_draft_report = """
   Days changed: 3
 
   """
-
-// Approves this very text, and expects `apply` to print it and then `ending`.
-fn expect_approved_output(text: Str, options: Str, ending: Str) {
-  write_file("ok", text)
-  expect run_command("{apply_approved}{options}") == CommandResult { stdout: "{text}\n{ending}" }
-}
 
 test "a draft retires no file until its days are released" with scenarios {
   holiday = "priority 10\nruns 2127-03-09\nline S1\ntrain 7 08:16 08:48 Bern - Thun\n"
@@ -1348,30 +1173,6 @@ test "a month is previewed of calendars that run until further notice" with scen
   })
 }
 
-// Does what `ln -sfn` would, at a path below net/.
-fn link_by_hand(path: Str, target: Str) {
-  main_host().run_function(() => {
-    io.remove_tree(system.any_path("net/{path}"))
-    file_details.make_symlink(system.any_path(target), system.any_path("net/{path}"))
-  })
-}
-
-// What a reader finds for S1, wherever the day's link leads.
-fn s1_on(date: Str) -> Text? {
-  main_host().run_function(() => {
-    text = io.read_text(system.any_path("net/days/{date}/S1.txt")) catch e {
-      if e.reason is :missing | :not_folder | :invalid { return none }
-      fail e
-    }
-
-    text
-  })
-}
-
-fn would_follow(follower: Str, followed: Str) -> Text {
-  "{follower} leads through the link of {followed} and would change with it, so nothing was changed"
-}
-
 test "no apply changes or removes a link that a past day leads through" with scenarios {
   edited =
     each(ten_days.replace("05:16", "05:17"), ten_days.replace("line", "except 2127-03-02\nline"))
@@ -1397,7 +1198,7 @@ test "a past day's link stops no apply where it can't be followed" with scenario
     "2027-02-01",
     "../first-open-day/../days/2027-03-01",
   )
-  with_tool(() => {
+  with_three_days(() => {
     expect_apply()
     write_file("net/private/notes", "mine")
     set_mode("net/private", 0)
@@ -1408,7 +1209,7 @@ test "a past day's link stops no apply where it can't be followed" with scenario
 }
 
 test "a later link isn't in the way just because its path has a date in it" with scenarios {
-  with_tool(() => {
+  with_three_days(() => {
     expect_apply()
     write_file("net/manual/2027-03-01/S1.txt", "by hand")
     link_by_hand("days/2027-03-03", "../manual/2027-03-01")
@@ -1418,32 +1219,25 @@ test "a later link isn't in the way just because its path has a date in it" with
   })
 }
 
-// Leaves the next run with a day to relink, a day to unlink, a file to shelve and sets to remove.
-fn prepare_every_kind_of_change() {
-  expect_apply()
-  write_file("net/timetables/regular", regular.replace("06:08", "06:09").replace("03-03", "03-02"))
-  write_file("net/timetables/fair", carnival)
-}
-
 test "whatever fails, each day is whole, no file is lost and the next run finishes" with scenarios {
   set_time_limit(120s)
   new_regular_day = regular_day.replace("06:08", "06:09")
   new_works_day = works_day.replace("06:08", "06:09")
-  with_tool(() => {
+  with_three_days(() => {
     prepare_every_kind_of_change()
 
     // A jump of the date would rightly change which days remain.
     first_run = simulate(except: [:clock_jump], () => run_command("apply net"))
-    expect published(1) == regular_day or published(1) == new_regular_day
-    expect published(2) == works_day or published(2) == new_works_day
-    expect published(3) == regular_day or published(3) is none
+    expect folder_on(1) == regular_day or folder_on(1) == new_regular_day
+    expect folder_on(2) == works_day or folder_on(2) == new_works_day
+    expect folder_on(3) == regular_day or folder_on(3) is none
     expect (read_file("net/timetables/fair") else read_file("net/shelf/fair")) == carnival
 
     if first_run.exit_code != 0 { expect_apply() }
     scenarios.power_loss()
     expect names_in("net/days") == ["2027-03-01", "2027-03-02"]
-    expect published(1) == new_regular_day
-    expect published(2) == new_works_day
+    expect folder_on(1) == new_regular_day
+    expect folder_on(2) == new_works_day
     expect names_in("net/timetables") == ["bus", "regular", "works"]
     expect read_file("net/shelf/fair") == carnival
     expect names_in("net/sets").size == 2
@@ -1452,7 +1246,7 @@ test "whatever fails, each day is whole, no file is lost and the next run finish
 
 test "whatever fails, a day whose files were shelved stays closed" with scenarios {
   set_time_limit(120s)
-  with_tool(() => {
+  with_three_days(() => {
     expect_apply()
     move_clock(44h)
     _ = simulate(except: [:clock_jump], () => run_command("apply net"))
@@ -1463,23 +1257,23 @@ test "whatever fails, a day whose files were shelved stays closed" with scenario
     expect_apply()
     with_sleeper =
       works_day.replace("S1.txt", "NJ.txt\n# from sleeper\nline NJ\ntrain 7 21:40 09:10\nS1.txt")
-    expect published(2) == works_day or (not was_shelved and published(2) == with_sleeper)
+    expect folder_on(2) == works_day or (not was_shelved and folder_on(2) == with_sleeper)
   })
 }
 
 test "whatever fails, a day has a folder while its set is rebuilt" with scenarios {
   set_time_limit(120s)
-  with_tool(() => {
+  with_three_days(() => {
     expect_apply()
     set = set_of(1)
     write_file("{set}/notes", "by hand")
 
     _ = simulate(except: [:clock_jump], () => run_command("apply net"))
-    expect published(1) == regular_day or published(1) == "{regular_day}notes\nby hand"
+    expect folder_on(1) == regular_day or folder_on(1) == "{regular_day}notes\nby hand"
     expect_apply()
     scenarios.power_loss()
-    expect published(1) == regular_day
-    expect published(2) == works_day
+    expect folder_on(1) == regular_day
+    expect folder_on(2) == works_day
     expect names_in("net/sets").size == 2
   })
 }
@@ -1509,7 +1303,7 @@ test "a failed apply doesn't repair a set under a day that's leaving it" with sc
 
 test "whatever fails, the days after --until keep their links and folders" with scenarios {
   set_time_limit(120s)
-  with_tool(() => {
+  with_three_days(() => {
     prepare_every_kind_of_change()
     later = (link_of(2), link_of(3))
 
@@ -1517,13 +1311,13 @@ test "whatever fails, the days after --until keep their links and folders" with 
     _ = simulate(except: [:clock_jump], () => run_command("apply net --until 2027-03-01"))
     scenarios.power_loss()
     expect (link_of(2), link_of(3)) == later
-    expect (published(2), published(3)) == (works_day, regular_day)
+    expect (folder_on(2), folder_on(3)) == (works_day, regular_day)
   })
 }
 
 test "two runs up to different dates act as if one ran after the other" with scenarios {
   set_time_limit(120s)
-  with_tool(() => {
+  with_three_days(() => {
     prepare_every_kind_of_change()
     approve(" --until 2027-03-01")
     check_concurrent("{apply_approved} --until 2027-03-01", "apply net --until 2027-03-02")
@@ -1533,7 +1327,7 @@ test "two runs up to different dates act as if one ran after the other" with sce
 test "two commands at once act as if one ran after the other" with scenarios {
   set_time_limit(120s)
   (first, second) = each(("apply", "apply"), ("apply", "preview"), ("preview", "apply"))
-  with_tool(() => {
+  with_three_days(() => {
     prepare_every_kind_of_change()
     check_concurrent("{first} net", "{second} net")
   })
@@ -1547,7 +1341,7 @@ test "a report or an approved apply acts wholly before or after another apply" w
     ("apply net", "changes net"),
     ("changes net", "apply net"),
   )
-  with_tool(() => {
+  with_three_days(() => {
     prepare_every_kind_of_change()
     approve()
     check_concurrent(first, second)
@@ -1560,7 +1354,7 @@ data Expected {
   first_open: Int = 0,
   files: Files = Map(),
   shelf: Map<Text, SmallFile> = Map(),
-  folders: Map<Int, Text> = Map(),  // each day's, as `published` gives it
+  folders: Map<Int, Text> = Map(),  // each day's, as `folder_on` gives it
 }
 
 fn listing_of(files: Files, governors: Map<Text, Int>) -> Text {
@@ -1597,11 +1391,6 @@ fn Expected.apply(edit self, until: Int?) -> Int {
 
 fn date_rows(days: [Int]) -> Text {
   calendar.summarize(days.map(day => march(day))).map(period => "  on {period}\n").join("")
-}
-
-fn sections_of(preview_text: Str, title: Str) -> Text {
-  sections = preview_text.trim().split_text("\n\n").filter(section => section.starts_with(title))
-  sections.map(section => "{section}\n\n").join("")
 }
 
 fn expected_shelf_sections(before: Expected, first_open: Int, until: Int?) -> Text {
@@ -1654,7 +1443,7 @@ fn contents_of(folder: Str) -> Map<Text, Text> {
 fn expect_on_disk(expected: Expected) {
   days = expected.folders.keys().sorted()
   expect names_in("net/days") == days.map(day => "2027-03-0{day}")
-  for day in days { expect published(day) == expected.folders[day] }
+  for day in days { expect folder_on(day) == expected.folders[day] }
 
   // Each day has the right contents, so with these counts the identical days share their set.
   distinct = Set.of(expected.folders.values()).size
@@ -1997,10 +1786,10 @@ test "a sleeper keeps its day open until it arrives, unless a run has closed it"
     Days changed: 3
 
     """
-  three_days = "priority 0\nruns 2127-03-02..2127-03-04\nline S1\n"
+  head = "priority 0\nruns 2127-03-02..2127-03-04\nline S1\n"
   with_ten_days(() => {
-    write_file("net/timetables/regular.txt", "{three_days}train 1 05:16 05:48 Bern - Thun\n")
-    write_file("net/timetables/regular.txt~", three_days)
+    write_file("net/timetables/regular.txt", "{head}train 1 05:16 05:48 Bern - Thun\n")
+    write_file("net/timetables/regular.txt~", head)
     write_file("net/timetables/.notes", "not a timetable\n")
     write_file(
       "net/timetables/sleeper.txt",
