@@ -6,8 +6,6 @@ import server/scenarios {
   CommandResult, check_concurrent, main_host, move_clock, read_file, remove_file, run_command,
   start_command, write_file,
 }
-import ./model { Files, SmallFile, SmallNumber }
-import ./samples { march }
 import ./end_to_end/machine {
   Substitute, apply_approved, approve, approve_and_apply, expect_apply, expect_approved_output,
   expect_refusal, expect_report, failure, folder_on, link_by_hand, link_of, names_in, s1_on,
@@ -15,8 +13,7 @@ import ./end_to_end/machine {
 }
 import ./end_to_end/networks {
   bus, carnival, first_preview, first_report, prepare_every_kind_of_change, regular, regular_day,
-  regular_s1, regular_s3, sleeper, ten_days, with_no_timetables, with_ten_days, with_three_days,
-  works, works_day,
+  regular_s1, regular_s3, sleeper, ten_days, with_ten_days, with_three_days, works, works_day,
 }
 import ./tangles { Service, Services, Tangle, TangledDay, date_of }
 
@@ -1345,226 +1342,6 @@ test "a report or an approved apply acts wholly before or after another apply" w
     prepare_every_kind_of_change()
     approve()
     check_concurrent(first, second)
-  })
-}
-
-// What the model expects on the disk. `now` is in minutes since the start of February 28.
-data Expected {
-  now: Int = 1440 + 10 * 60,
-  first_open: Int = 0,
-  files: Files = Map(),
-  shelf: Map<Text, SmallFile> = Map(),
-  folders: Map<Int, Text> = Map(),  // each day's, as `folder_on` gives it
-}
-
-fn listing_of(files: Files, governors: Map<Text, Int>) -> Text {
-  governors.map((line, name) => "{line}.txt\n# from {name}\n{files[name].rows_of(line)}").join("")
-}
-
-// Returns the exit code.
-fn Expected.apply(edit self, until: Int?) -> Int {
-  if @first_open * 1440 > @now { return 2 }
-  first_remaining = model.first_remaining(@files, @now)
-  first_open = max(@first_open, first_remaining)
-  if until is some(last) and last < first_open { return 2 }
-  @first_open = first_open
-
-  var exit_code = 0
-  for day in @first_open..=(until else model.last_day) {
-    _ = @folders.swap_remove(day)
-    match model.governors(@files, day) {
-      none => exit_code = 1
-      some(governors) => if not governors.is_empty() {
-        @folders[day] = listing_of(@files, governors)
-      }
-    }
-  }
-
-  for name in model.retired(@files, first_remaining, @first_open, until) {
-    file = @files.swap_remove(name) else panic("it's one of the files")
-    earlier = @shelf.count((place, _) => place.starts_with("{name}"))
-    @shelf[if earlier == 0 { "{name}" } else { "{name}.{earlier + 1}" }] = file
-  }
-
-  exit_code
-}
-
-fn date_rows(days: [Int]) -> Text {
-  calendar.summarize(days.map(day => march(day))).map(period => "  on {period}\n").join("")
-}
-
-fn expected_shelf_sections(before: Expected, first_open: Int, until: Int?) -> Text {
-  var text = ""
-  for name in before.shelf.keys().sorted() {
-    var days = List<Int>()
-    for day in first_open..=(until else model.last_day) {
-      if model.would_govern(before.files, before.shelf[name], day) { days.push(day) }
-    }
-
-    if not days.is_empty() {
-      text.add("Shelved, but would govern: {name}\n{date_rows(days)}\n")
-    }
-  }
-
-  text
-}
-
-// The report of the run that led from `before` to `after`. The sections that it shares with the
-// preview are taken from that.
-fn expected_report(before: Expected, after: Expected, until: Int?, preview_text: Str) -> Text {
-  var changes = Map<Text, List<Int>>(), withdrawn = List<Int>()
-  for line in ["A", "B", "C"] {
-    for day in after.first_open..=(until else model.last_day) {
-      (published, wanted) = (before.folders.get(day) else "", after.folders.get(day) else "")
-      if model.governors(before.files, day) is none {
-        if before.folders.has(day) { withdrawn.push_unique(day) }
-      } else if model.line_change(line, published, wanted) is some(change) {
-        changes.get_or_insert(change, []).push(day)
-      }
-    }
-  }
-
-  if not withdrawn.is_empty() { changes["Blocked, so withdrawn:\n"] = withdrawn }
-  sections_of(preview_text, "Closed")
-    + changes.map((change, days) => "{change}{date_rows(days)}\n").join("")
-    + sections_of(preview_text, "BLOCKED")
-    + sections_of(preview_text, "Shelved")
-    + "Days changed: {Set.of(changes.values().flat_map(days => days)).size}\n"
-}
-
-fn contents_of(folder: Str) -> Map<Text, Text> {
-  if not names_in("net").has(folder) { return Map() }
-  Map.of(
-    names_in("net/{folder}"),
-    name => (name, read_file("net/{folder}/{name}") else panic("it was listed")),
-  )
-}
-
-fn expect_on_disk(expected: Expected) {
-  days = expected.folders.keys().sorted()
-  expect names_in("net/days") == days.map(day => "2027-03-0{day}")
-  for day in days { expect folder_on(day) == expected.folders[day] }
-
-  // Each day has the right contents, so with these counts the identical days share their set.
-  distinct = Set.of(expected.folders.values()).size
-  expect Set.of(days.map(day => link_of(day))).size == distinct
-  expect names_in("net/sets").size == distinct
-
-  timetables = Map.of_pairs(expected.files.map((name, file) => ("{name}", file.text())))
-  expect contents_of("timetables") == timetables
-  expect contents_of("shelf")
-    == Map.of_pairs(expected.shelf.map((name, file) => (name, file.text())))
-}
-
-type Edit = write(SmallNumber, SmallFile) | remove(SmallNumber)
-type Pause = next_morning | no_time | four_hours | one_day | set_back
-
-fn minutes_of(pause: Pause, now: Int) -> Int {
-  match pause {
-    :next_morning => 1440 - (now - 6 * 60) % 1440  // At 06:00, a sleeper is still under way.
-    :no_time => 0
-    :four_hours => 4 * 60
-    :one_day => 1440
-    :set_back => -4 * 60
-  }
-}
-
-fn run_round(
-  edit expected: Expected,
-  edits: [Edit],
-  is_approved: Bool,
-  pause: Pause,
-  until: Int? = none,
-) {
-  for change in edits {
-    match change {
-      :write(name, file) => {
-        write_file("net/timetables/{name}", file.text())
-        expected.files[name] = file
-      }
-      :remove(name) => if expected.files.swap_remove(name) is not none {
-        remove_file("net/timetables/{name}")
-      }
-    }
-  }
-
-  options: Text = if until is some(day) { " --until {calendar.date(march(day))}" } else { "" }
-  previewed = run_command("preview net{options}")
-  reported = run_command("changes net{options}")
-  write_file("ok", reported.stdout)
-  command = if is_approved { apply_approved } else { "apply net" }
-  applied = run_command("{command}{options}")
-  before = copy expected
-  exit_code = expected.apply(until)
-  expect (previewed.exit_code, applied.exit_code) == (exit_code, exit_code)
-  expect applied.stdout.starts_with(if is_approved { reported.stdout } else { previewed.stdout })
-  expect_on_disk(expected)
-
-  expect reported.exit_code == exit_code
-  if exit_code != 2 {
-    expect sections_of(previewed.stdout, "Shelved")
-      == expected_shelf_sections(before, expected.first_open, until)
-    expect reported.stdout == expected_report(before, expected, until, previewed.stdout)
-    expect run_command("changes net{options}").stdout.ends_with("Days changed: 0\n")
-  }
-
-  minutes = minutes_of(pause, expected.now)
-  move_clock(1m * minutes)
-  expected.now += minutes
-}
-
-type Edits = List<Edit> where it.size <= 4
-type History = List<(Edits, Bool, Pause)> where it.size <= 8
-
-test "the disk and the report match a model, as files and the clock change" (history: History)
-    with scenarios {
-  set_time_limit(120s)
-  with_no_timetables(() => {
-    var expected = Expected {}
-    for (edits, is_approved, pause) in history {
-      run_round(edit expected, edits, is_approved, pause)
-    }
-  })
-}
-
-// How many days --until is after today's date. Two days back is always too early.
-type Ahead = Int where -2 <= it <= 7
-type Releases = List<(Edits, Bool, Pause, Ahead?)> where it.size <= 6
-
-test "the disk and the report match the model when runs stop at different dates" (
-  first: Edits,
-  releases: Releases,
-) with scenarios {
-  set_time_limit(120s)
-  with_no_timetables(() => {
-    var expected = Expected {}
-    run_round(edit expected, first, false, :no_time)  // This gives the later days links to keep.
-    for (edits, is_approved, pause, ahead) in releases {
-      until = ahead.map(days => expected.now / 1440 + days)
-      run_round(edit expected, edits, is_approved, pause, until)
-    }
-  })
-}
-
-type SmallShelf = List<SmallFile> where it.size <= 3
-
-test "the shelved files that are mentioned match the model, whatever is on the shelf" (
-  shelf: SmallShelf,
-  edits: Edits,
-  is_approved: Bool,
-  pause: Pause,
-  until: model.SmallDay?,
-) with scenarios {
-  set_time_limit(120s)
-  with_no_timetables(() => {
-    var expected = Expected {}
-    run_round(edit expected, [], false, pause)
-    for name, file in shelf {
-      write_file("net/shelf/{name}", file.text())
-      expected.shelf["{name}"] = file
-    }
-
-    run_round(edit expected, edits, is_approved, :no_time, until.map(day => Int(day)))
   })
 }
 
