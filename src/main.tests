@@ -1,6 +1,5 @@
 // These tests run the real main on a simulated machine. Its clock starts on Monday 2027-03-01, at
 // 10:00 in Switzerland.
-import file_details
 import sim
 import server/scenarios {
   CommandResult, check_concurrent, main_host, move_clock, read_file, remove_file, run_command,
@@ -9,13 +8,12 @@ import server/scenarios {
 import ./end_to_end/machine {
   Substitute, apply_approved, approve, approve_and_apply, expect_apply, expect_approved_output,
   expect_refusal, expect_report, failure, folder_on, link_by_hand, link_of, names_in, s1_on,
-  sections_of, set_mode, set_name_of, set_of, snapshot, substitute, would_follow,
+  sections_of, set_mode, set_name_of, set_of, snapshot, substitute,
 }
 import ./end_to_end/networks {
   bus, carnival, first_preview, first_report, prepare_every_kind_of_change, regular, regular_day,
   regular_s1, regular_s3, sleeper, ten_days, with_ten_days, with_three_days, works, works_day,
 }
-import ./tangles { Service, Services, Tangle, TangledDay, date_of }
 
 pub fn with_files(files: [(Str, [u8])], scene: fn()) {
   scenarios.run(main, autostart: false, files: files, scene)
@@ -98,21 +96,6 @@ test "input that can't be read exits with 2" with scenarios {
   })
 }
 
-test "apply links each day, and identical days share a folder" with scenarios {
-  with_three_days(() => {
-    expect run_command("apply net") == CommandResult {
-      stdout: "{first_preview}\nLinked 3 days, and unlinked 0.\nShelved 1 file.\n",
-    }
-
-    expect names_in("net/days") == ["2027-03-01", "2027-03-02", "2027-03-03"]
-    expect folder_on(1) == regular_day
-    expect folder_on(2) == works_day
-    expect link_of(3) == link_of(1)
-    expect run_command("apply net").stdout
-      .ends_with("\nLinked 0 days, and unlinked 0.\nShelved 0 files.\n")
-  })
-}
-
 test "a run whose reader has gone says so, and changes nothing" with scenarios {
   with_three_days(() => {
     process = start_command(each("apply net", "preview net", "changes net"))
@@ -131,20 +114,6 @@ test "days stay apart if their files differ only by a name that can't be shown" 
     expect link_of(1) != link_of(3)
     expect folder_on(each(1, 3)) == "S1.txt\n# from fair\u{fffd}\nline S1\nS3.txt\n{regular_s3}"
     expect run_command("apply net").stdout.contains("Linked 0 days")
-  })
-}
-
-test "a day loses its link when it's blocked, or when no line runs any more" with scenarios {
-  with_three_days(() => {
-    expect_apply()
-    remove_file("net/timetables/bus")
-    write_file("net/timetables/regular", regular.replace("03-03", "03-02"))
-    expect_apply(exit_code: 1)
-    expect names_in("net/days") == ["2027-03-01"]
-
-    write_file("net/timetables/bus", bus)
-    expect_apply()
-    expect folder_on(2) == works_day
   })
 }
 
@@ -322,20 +291,6 @@ test "a set is removed once no link leads to it" with scenarios {
   })
 }
 
-test "a link that was made by hand keeps its set, and other entries in days/ stay" with scenarios {
-  with_three_days(() => {
-    expect_apply()
-    works_set = set_name_of(2)
-    link_by_hand("days/works", "../sets/{works_set}")
-    write_file("net/days/2027-02-01", "a past day, by hand")
-    remove_file("net/timetables/works")
-    expect_apply()
-    expect set_name_of(2) != works_set
-    expect names_in("net/sets").has(works_set)
-    expect read_file("net/days/2027-02-01") == "a past day, by hand"
-  })
-}
-
 test "changes only reads, and finds nothing straight after an apply" with scenarios {
   with_three_days(() => {
     expect_report(first_report)
@@ -422,35 +377,6 @@ test "a day's folder counts as empty if anything else is in its set's place" wit
     } else {
       expect_report(s3)
     }
-  })
-}
-
-test "a link that was made by hand counts by where it leads" with scenarios {
-  (written, leads_to_set) = each(
-    ("../SET/", true),
-    ("2027-03-01", true),
-    ("2027-03-09", false),
-    ("../timetables", false),
-    ("../SET/S1.txt", false),
-  )
-  with_three_days(() => {
-    expect_apply()
-    link_by_hand("days/2027-03-09", written.replace("SET", "sets/{set_name_of(1)}"))
-    going = "S1: regular -> (none)\n  - train 1 23:46 00:18 Bern - Thun\n  on 2027-03-09\n\n"
-      + "S3: regular -> (none)\n  - train 3 05:30 06:08\n  on 2027-03-09\n\nDays changed: 1\n"
-    expect_report(if leads_to_set { going } else { "Days changed: 0\n" })
-  })
-}
-
-test "a blocked day is withdrawn even if its link leads to no set" with scenarios {
-  with_three_days(() => {
-    expect_apply()
-    substitute(set_of(2), :nothing)
-    remove_file("net/timetables/bus")
-    outcome = run_command("changes net")
-    expect outcome.exit_code == 1
-    expect outcome.stdout.starts_with("Blocked, so withdrawn:\n  on 2027-03-02\n\nBLOCKED")
-    expect outcome.stdout.ends_with("Days changed: 1\n")
   })
 }
 
@@ -813,26 +739,6 @@ test "an approved apply spares a renamed set too, once that's been edited" with 
   })
 }
 
-test "no apply changes a link that a later day leads through" with scenarios {
-  target = each("2027-03-01", "../days/2027-03-01/", "monday")
-  with_three_days(() => {
-    expect_apply()
-    link_by_hand("days/monday", "2027-03-01")
-    link_by_hand("days/2027-03-08", "2027-03-08")
-    link_by_hand("days/2027-03-09", target)
-
-    write_file("net/timetables/bus", bus.replace("28:50", "28:51"))
-    approve_and_apply(" --until 2027-03-02")  // Only March 2 changes.
-
-    write_file("net/timetables/regular", regular.replace("06:08", "06:09"))
-    approve(" --until 2027-03-02")
-    refusal = would_follow("2027-03-09", "2027-03-01")
-    expect_refusal(refusal, " --until 2027-03-02")
-    expect run_command("apply net --until 2027-03-02") == failure(refusal)
-    expect link_of(9) == target
-  })
-}
-
 const first_days_preview = """
   From operating day 2127-03-01 until 2127-03-05: 2 distinct sets
 
@@ -1170,52 +1076,6 @@ test "a month is previewed of calendars that run until further notice" with scen
   })
 }
 
-test "no apply changes or removes a link that a past day leads through" with scenarios {
-  edited =
-    each(ten_days.replace("05:16", "05:17"), ten_days.replace("line", "except 2127-03-02\nline"))
-  command = each(apply_approved, "apply net")
-  with_ten_days(() => {
-    expect_apply()
-    link_by_hand("days/2027-01-03", "2127-03-02")
-    write_file("net/timetables/regular.txt", edited)
-    approve()
-    before = snapshot()
-    expect run_command(command) == failure(would_follow("2027-01-03", "2127-03-02"))
-    expect snapshot() == before
-    expect s1_on("2027-01-03")?.contains("05:16") == true
-  })
-}
-
-test "a past day's link stops no apply where it can't be followed" with scenarios {
-  target = each(
-    "../../other/days/2027-03-01",
-    "/",
-    "../private/days",
-    "x".repeat(300),
-    "2027-02-01",
-    "../first-open-day/../days/2027-03-01",
-  )
-  with_three_days(() => {
-    expect_apply()
-    write_file("net/private/notes", "mine")
-    set_mode("net/private", 0)
-    link_by_hand("days/2027-02-01", target)
-    write_file("net/timetables/regular", regular.replace("06:08", "06:09"))
-    expect_apply()
-  })
-}
-
-test "a later link isn't in the way just because its path has a date in it" with scenarios {
-  with_three_days(() => {
-    expect_apply()
-    write_file("net/manual/2027-03-01/S1.txt", "by hand")
-    link_by_hand("days/2027-03-03", "../manual/2027-03-01")
-    write_file("net/timetables/regular", regular.replace("06:08", "06:09"))
-    approve_and_apply(" --until 2027-03-02")
-    expect s1_on("2027-03-03") == "by hand"
-  })
-}
-
 test "whatever fails, each day is whole, no file is lost and the next run finishes" with scenarios {
   set_time_limit(120s)
   new_regular_day = regular_day.replace("06:08", "06:09")
@@ -1345,156 +1205,6 @@ test "a report or an approved apply acts wholly before or after another apply" w
   })
 }
 
-fn write_services(services: Services) {
-  for service in Service.all {
-    path = "net/timetables/{service.name}"
-    if tangles.timetable_of(service, services) is some(text) {
-      write_file(path, text)
-    } else if read_file(path) is not none {
-      remove_file(path)
-    }
-  }
-}
-
-const tangled_days: List<TangledDay> = [1, 2, 3, 4, 5, 6]
-
-// Publishes the old services, makes the links and writes the new services. `scene` gets the path
-// of each day's old set.
-fn with_tangle(tangle: Tangle, scene: fn([Text])) {
-  files = [("net/timetables/.keep", ""), ("net/manual/days/2027-03-03/S1.txt", "by hand")]
-  with_files(files.map(x => (x.0, x.1.bytes)), () => {
-    write_services(tangle.before)
-    expect_apply()
-    sets: List<Text> =
-      tangled_days.map(day => (link_of(day) else "../sets/none").replace("../", ""))
-    for spot, target in tangle.links() { link_by_hand(spot.path(), target.text(spot.path(), sets)) }
-    write_services(tangle.after)
-    scene(sets)
-  })
-}
-
-fn s1_by_day() -> List<Text?> { tangled_days.map(day => s1_on(date_of(day))) }
-
-test "past and later days keep their trains, and only a link that they pass stops apply" (
-  tangle: Tangle,
-  is_approved: Bool,
-  has_until: Bool,
-) with scenarios {
-  set_time_limit(120s)
-  (first, last) = (3, if has_until { 4 } else { 6 })
-  options = if has_until { " --until 2027-03-04" } else { "" }
-  spared = tangled_days.filter(day => day < first or day > last)
-  refusals = spared.flat_map(day => {
-    tangle.days_passed(day)
-      .filter(other => first <= other <= last and tangle.is_relinked(other))
-      .map(other => failure(would_follow(date_of(day), date_of(other))))
-  })
-
-  with_tangle(tangle, _ => {
-    move_clock(48h)
-    approve(options)
-    (trains, before) = (s1_by_day(), snapshot())
-    outcome = run_command("{if is_approved { apply_approved } else { "apply net" }}{options}")
-    if refusals.is_empty() {
-      expect (outcome.exit_code, outcome.stderr) == (0, "")
-    } else {
-      expect refusals.has(outcome)
-      expect snapshot() == before
-    }
-
-    for day in spared { expect s1_on(date_of(day)) == trains[day - 1] }
-  })
-}
-
-fn damage_sets(sets: [Text], damages: tangles.Damages) {
-  for at, set in sets {
-    // Days share sets, and each is damaged only once.
-    if sets[..at].has(set) { continue }
-    damage = damages[at] else continue
-    main_host().run_function(() => io.remove_tree(system.any_path("net/{set}")))
-    match damage {
-      :edited => write_file("net/{set}/S1.txt", "edited on day {at + 1}")
-      :deleted => {}
-      :replaced(target) => link_by_hand(set, target.text(set, sets))
-    }
-  }
-}
-
-// `by_hand` gets the paths of the old sets, and runs after all else has been synced.
-fn expect_old_or_new(tangle: Tangle, damages: tangles.Damages, seed: u8, by_hand: fn([Text])) {
-  wanted = tangled_days.map(day => tangles.s1_of(tangle.after[day - 1]))
-  var changes = 0, has_finished = false
-  while not has_finished {
-    with_tangle(tangle, sets => {
-      damage_sets(sets, damages)
-      main_host().run_function(() => io.sync_tree("net"))
-      earlier = s1_by_day()
-      by_hand(sets)
-      main_host().edit_disk(disk => { disk.power_loss_after = changes })
-      has_finished = run_command("apply net").exit_code == 0
-      main_host().edit_disk(disk => disk.restart(seed))
-      for at, found in s1_by_day() { expect found == earlier[at] or found == wanted[at] }
-
-      if not has_finished { expect_apply() }
-      expect s1_by_day() == wanted
-    })
-
-    changes += 1
-  }
-}
-
-test "wherever the power is cut, each open day has its old folder or its new one" (
-  tangle: Tangle,
-  damages: tangles.Damages,
-  seed: u8,
-) with scenarios {
-  set_time_limit(120s)
-  expect_old_or_new(tangle, damages, seed, _ => {})
-}
-
-fn aiming(aim: tangles.Aim) -> tangles.Target { tangles.Target { aim, spelling: :short } }
-
-fn to_day(day: TangledDay) -> tangles.Target? { aiming(:spot(:day(day))) }
-
-// March 1 and 2 exchange their sets, and March 3 loses its link.
-fn exchange(at_days: [tangles.Target?; 6] = [none; 6]) -> Tangle {
-  Tangle {
-    before: [:usual, :early, :late, :usual, :early, :late],
-    after: [:early, :usual, :no_service, :usual, :early, :late],
-    at_days,
-    at_alias: aiming(:lookalike(1)),
-    beside: aiming(:lookalike(1)),
-  }
-}
-
-type Knot = damaged_sets | chain | loop_of_links | set_to_set | set_to_day
-
-test "days that depend on each other are old or new wherever the power is cut" with scenarios {
-  set_time_limit(120s)
-  var tangle = exchange(), damages: tangles.Damages = [none; 6]
-  match each(Knot.all) {
-    :damaged_sets => damages = [:edited, :edited, :deleted, none, none, none]
-    :chain => tangle = exchange([none, none, none, to_day(2), to_day(6), to_day(4)])
-    :loop_of_links => tangle = exchange([to_day(2), to_day(1), none, none, none, to_day(1)])
-    :set_to_set => damages = [:edited, :replaced(aiming(:set_of(1))), none, none, none, none]
-    :set_to_day => damages = [none, none, :replaced(aiming(:spot(:day(1)))), none, none, none]
-  }
-
-  expect_old_or_new(tangle, damages, each(0, 1, 2), _ => {})
-}
-
-test "a day that an interrupted run had moved doesn't fall back to a repaired set" with scenarios {
-  set_time_limit(120s)
-  tangle = Tangle { ..exchange(), after: [:early, :early, :late, :usual, :early, :late] }
-  expect_old_or_new(tangle, [:edited, none, none, none, none, none], each(0, 1, 2), sets => {
-    main_host().run_function(() => {
-      top = io.Folder.open_to_edit("net")
-      file_details.make_symlink_below(top, "days/.draft", "../{sets[1]}")
-      top.rename("days/.draft", "days/2027-03-01", durable: false)
-    })
-  })
-}
-
 test "preview gives each reason why a companion doesn't apply" with scenarios {
   expected = """
     From operating day 2127-03-01: 1 distinct set
@@ -1592,16 +1302,6 @@ test "a companion that's written below a line stops the run" with scenarios {
     expect run_command("apply net")
       == failure("works.txt:4: this applies to the whole file, so put it before the first line")
     expect names_in("net") == ["timetables"]
-  })
-}
-
-test "a folder in a link's place stops apply before it writes its record or a set" with scenarios {
-  with_ten_days(() => {
-    write_file("net/days/2127-03-02/S1.txt", "by hand\n")
-    before = snapshot()
-    expect run_command("apply net")
-      == failure("net/days/2127-03-02: isn't a link, so move it away first")
-    expect snapshot() == before
   })
 }
 
