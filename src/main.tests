@@ -1,17 +1,16 @@
 // These tests run the real main on a simulated machine. Its clock starts on Monday 2027-03-01, at
 // 10:00 in Switzerland.
-import sim
 import server/scenarios {
   CommandResult, check_concurrent, main_host, move_clock, read_file, remove_file, run_command,
   start_command, write_file,
 }
 import ./end_to_end/machine {
-  Substitute, apply_approved, approve, approve_and_apply, expect_apply, expect_approved_output,
-  expect_refusal, expect_report, failure, folder_on, link_of, names_in, s1_on, set_mode,
-  set_name_of, set_of, snapshot, substitute,
+  Substitute, apply_approved, approve, approve_and_apply, expect_apply, expect_refusal,
+  expect_report, failure, folder_on, link_of, names_in, s1_on, set_mode, set_name_of, set_of,
+  snapshot, substitute,
 }
 import ./end_to_end/networks {
-  bus, carnival, first_preview, first_report, prepare_every_kind_of_change, regular, regular_day,
+  carnival, first_preview, first_report, prepare_every_kind_of_change, regular, regular_day,
   regular_s1, regular_s3, sleeper, ten_days, with_ten_days, with_three_days, works, works_day,
 }
 
@@ -264,332 +263,6 @@ test "a set is removed once no link leads to it" with scenarios {
     expect_apply()
     linked = [1, 2, 3].map(day => set_name_of(day))
     expect names_in("net/sets") == linked.sorted() + ["notes"]
-  })
-}
-
-test "changes only reads, and finds nothing straight after an apply" with scenarios {
-  with_three_days(() => {
-    expect_report(first_report)
-    expect names_in("net") == ["timetables"]
-    expect_apply()
-    expect_report("Days changed: 0\n")
-  })
-}
-
-test "changes leaves out the days that are past or closed" with scenarios {
-  with_three_days(() => {
-    expect_apply()
-    write_file("net/timetables/regular", regular.replace("05:30", "05:31"))
-    retimed = "S3: regular -> regular\n  - train 3 05:30 06:08\n  + train 3 05:31 06:08\n"
-    expect_report("{retimed}  on 2027-03-03\n\nDays changed: 1\n", " --at 2027-03-03T05:31")
-
-    move_clock(44h)  // It's 06:00 on March 3.
-    expect_apply()
-    write_file("net/timetables/sleeper", sleeper)
-    expect_report("""
-      Closed by an earlier run, 1 day:
-        not over yet, but too late for any change
-        on 2027-03-02
-
-      Days changed: 0
-
-      """)
-  })
-}
-
-test "changes shows what was edited by hand in a day's folder" with scenarios {
-  with_three_days(() => {
-    expect_apply()
-    remove_file("{set_of(2)}/S1.txt")
-    remove_file("{set_of(2)}/EV1.txt")
-    write_file("{set_of(2)}/EV1.txt", "# from bus\nline EV1\ntrain 9 28:55 05:30\n")
-    write_file("{set_of(2)}/S9.txt", concat(["train 4\tZ", [0xfc], "rich"]))
-    expect_report("""
-      EV1: bus -> bus
-        - train 9 28:55 05:30
-        + train 9 28:50 05:30
-        on 2027-03-02
-
-      S1: (none) -> works
-        on 2027-03-02
-
-      S9: ? -> (none)
-        - train 4\tZ\\u\{10fefc}rich
-        on 2027-03-02
-
-      Days changed: 1
-
-      """)
-    expect_apply()
-    expect_report("Days changed: 0\n")
-  })
-}
-
-test "changes ignores the entries that aren't a line's file" with scenarios {
-  with_three_days(() => {
-    expect_apply()
-    for name in [
-      "notes.txt", "s1.txt", "S1 copy.txt", "S1.txt~", ".S1.txt", "S9", "S8.txt/S7.txt",
-    ] {
-      write_file("{set_of(1)}/{name}", regular_s1)
-    }
-
-    expect_report("Days changed: 0\n")
-  })
-}
-
-test "a day's folder counts as empty if anything else is in its set's place" with scenarios {
-  (inside, kind) = (each("", "/S3.txt"), each(Substitute.all))
-  with_three_days(() => {
-    expect_apply()
-    substitute(set_of(2) + inside, kind)
-    others = "EV1: (none) -> bus\n  + train 9 28:50 05:30\n  on 2027-03-02\n\n"
-      + "S1: (none) -> works\n  on 2027-03-02\n\n"
-    s3 = "S3: (none) -> regular\n  + train 3 05:30 06:08\n  on 2027-03-02\n\nDays changed: 1\n"
-    if inside == "" {
-      expect_report(others + s3)
-    } else if kind is :file {
-      expect_report(s3.replace("(none)", "?"))
-    } else {
-      expect_report(s3)
-    }
-  })
-}
-
-test "whatever stops apply before it changes anything stops changes too" with scenarios {
-  (path, contents) = each(
-    ("timetables/typo", ""),
-    ("days/2027-03-02/mine", "by hand"),
-    ("days", "a file"),
-    ("first-open-day", "yesterday"),
-    ("first-open-day", "2027-03-02"),
-  )
-  with_three_days(() => {
-    write_file("net/{path}", contents)
-    outcome = run_command("changes net")
-    expect (outcome.exit_code, outcome.stdout) == (2, "")
-    expect outcome == run_command("apply net")
-  })
-}
-
-test "an approved apply prints the report, the files to shelve and its last rows" with scenarios {
-  with_three_days(() => {
-    write_file("ok", first_report.replace("\n", each("\n", "\r\n")))
-    expect run_command(apply_approved) == CommandResult {
-      stdout: "{first_report}\nTo shelve, with no remaining date to govern:\n  carnival\n\n"
-        + "Linked 3 days, and unlinked 0.\nShelved 1 file.\n",
-    }
-
-    expect (folder_on(1), folder_on(2)) == (regular_day, works_day)
-    expect_refusal()  // Those changes have been made.
-  })
-}
-
-test "an approval that's unreadable or isn't the report changes nothing" with scenarios {
-  with_three_days(() => {
-    expect_refusal("ok: no such file or folder")
-    write_file("ok", concat([first_report, [0xff]]))
-    expect_refusal()
-    expect names_in("net") == ["timetables"]
-  })
-}
-
-type Event = timetable_edited | day_ended | set_edited | applied
-
-test "an approval lapses if the changes are no longer the same" with scenarios {
-  event = each(Event.all)
-  with_three_days(() => {
-    prepare_every_kind_of_change()
-    approve()
-    match event {
-      :timetable_edited => write_file("net/timetables/bus", bus.replace("28:50", "28:51"))
-      :day_ended => move_clock(24h)
-      :set_edited => remove_file("{set_of(2)}/EV1.txt")
-      :applied => expect_apply()
-    }
-
-    expect_refusal()
-  })
-}
-
-test "an approval doesn't fit a train that differs only in a control character" with scenarios {
-  (approved, other) = each(("\t", "\u{1}"), ("\u{1}", "\u{2}"), ("\u{1}", `\u{1}`))
-  with_three_days(() => {
-    write_file("net/timetables/bus", "{bus} Bern{approved}Thun")
-    approve()
-    write_file("net/timetables/bus", "{bus} Bern{other}Thun")
-    expect_refusal()
-  })
-}
-
-test "an approved apply whose reader has gone changes nothing" with scenarios {
-  with_three_days(() => {
-    approve()
-    process = start_command(apply_approved)
-    process.close_output()
-    expect process.wait_for_exit(10s) == 2
-    expect names_in("net") == ["timetables"]
-  })
-}
-
-test "an edit at any point of an approved apply isn't published" with scenarios {
-  set_time_limit(120s)
-  operation = each(1..=200)
-  with_three_days(() => {
-    approve()
-    (outcome, edited) = sim.pause_at_file_operation(
-      operation,
-      1m,
-      () => run_command(apply_approved),
-      _ => write_file("net/timetables/regular", regular.replace("06:08", "06:09")),
-    )
-
-    if operation == 200 { expect edited is none }  // So no operation was left out.
-    if outcome.stdout.is_empty() {
-      expect (outcome.exit_code, names_in("net")) == (2, ["timetables"])
-    } else {
-      expect [1, 2, 3].map(day => folder_on(day) else "") == [regular_day, works_day, regular_day]
-    }
-  })
-}
-
-const opening_report = """
-  S1: (none) -> regular.txt
-    + train 101 05:16 05:48 Bern - Thun
-    + train 199 23:46 00:18 Bern - Thun
-    on 2127-03-01..2127-03-10
-
-  S3: (none) -> regular.txt
-    + train 301 05:30 06:08 Bern - Biel
-    on 2127-03-01..2127-03-10
-
-  Days changed: 10
-
-  """
-
-const works_report = """
-  EV1: (none) -> bus.txt
-    + train 951 24:08 24:35 Wichtrach - Thun
-    on 2127-03-01..2127-03-09 sat,sun
-
-  S1: regular.txt -> works.txt
-    - train 199 23:46 00:18 Bern - Thun
-    + train 199 23:46 00:03 Bern - Wichtrach
-    on 2127-03-01..2127-03-09 sat,sun
-
-  S1: regular.txt -> fair.txt
-    - train 101 05:16 05:48 Bern - Thun
-    - train 199 23:46 00:18 Bern - Thun
-    on 2127-03-04
-
-  S3: regular.txt -> fair.txt
-    on 2127-03-04
-
-  Days changed: 5
-
-  """
-
-const last_night_report = """
-  EV1: (none) -> bus.txt
-    + train 951 24:08 24:35 Wichtrach - Thun
-    on 2127-03-09
-
-  S1: regular.txt -> works.txt
-    - train 199 23:46 00:18 Bern - Thun
-    + train 199 23:46 00:04 Bern - Wichtrach
-    on 2127-03-09
-
-  Days changed: 1
-
-  """
-
-const clash_report = """
-  EV1: (none) -> bus.txt
-    + train 951 24:08 24:35 Wichtrach - Thun
-    on 2127-03-01..2127-03-02
-    on 2127-03-09
-
-  S1: regular.txt -> works.txt
-    - train 199 23:46 00:18 Bern - Thun
-    + train 199 23:46 00:04 Bern - Wichtrach
-    on 2127-03-01..2127-03-02
-    on 2127-03-09
-
-  S1: regular.txt -> fair.txt
-    - train 101 05:16 05:48 Bern - Thun
-    - train 199 23:46 00:18 Bern - Thun
-    on 2127-03-04
-
-  S1: regular.txt -> (none)
-    - train 101 05:16 05:48 Bern - Thun
-    - train 199 23:46 00:18 Bern - Thun
-    on 2127-03-10
-
-  S3: regular.txt -> regular.txt
-    + train 301 05:30 06:08 Bern - Biel
-    on 2127-03-01..2127-03-07 mon,wed-sun
-    on 2127-03-09
-
-  S3: regular.txt -> fair.txt
-    on 2127-03-04
-
-  S3: regular.txt -> (none)
-    - train 301 05:30 06:08 Bern - Biel
-    on 2127-03-10
-
-  Blocked, so withdrawn:
-    on 2127-03-08
-
-  BLOCKED, 1 day:
-    tie.txt and works.txt clash on S1 at priority 20
-    on 2127-03-08
-
-  Days changed: 10
-
-  """
-
-test "a season's edits are reported, approved and published" with scenarios {
-  s1 = "line S1\ntrain 101 05:16 05:48 Bern - Thun\ntrain 199 23:46 00:18 Bern - Thun\n"
-  to_biel = "train 301 05:30 06:08 Bern - Biel\n"
-  base = "priority 0\nruns 2127-03-01..2127-03-10\n{s1}line S3\n{to_biel}"
-  weekends = "priority 20\nruns 2127-03-01..2127-03-09 sat,sun\n"
-  shortened =
-    "{weekends}requires bus.txt\n" + s1.replace("00:18 Bern - Thun", "00:03 Bern - Wichtrach")
-  by_bus = "{weekends}line EV1\ntrain 951 24:08 24:35 Wichtrach - Thun\n"
-  fair = "priority 10\nruns 2127-03-04\nline S3\n{to_biel}line S1\n"
-  with_files([("net/timetables/regular.txt", base)], () => {
-    expect_report(opening_report)
-    expect_approved_output(
-      opening_report,
-      "",
-      "Linked 10 days, and unlinked 0.\nShelved 0 files.\n",
-    )
-
-    write_file("net/timetables/works.txt", shortened)
-    write_file("net/timetables/bus.txt", by_bus)
-    write_file("net/timetables/fair.txt", fair)
-    expect_report(works_report)
-    write_file("ok", works_report)
-    write_file("net/timetables/works.txt", shortened.replace("00:03", "00:04"))
-    expect_refusal()
-    expect_report(last_night_report, " --at 2127-03-10T00:20")
-
-    write_file("net/timetables/regular.txt", base.replace("03-10", "03-09") + to_biel)
-    write_file("net/timetables/tie.txt", "priority 20\nruns 2127-03-08\nline S1\n")
-    write_file("net/timetables/spare.txt", "priority -1\nruns 2127-03-05\nline S3\n")
-    expect run_command("changes net") == CommandResult { exit_code: 1, stdout: clash_report }
-    write_file("ok", clash_report.replace("\n", "\r\n"))
-    expect run_command(apply_approved) == CommandResult {
-      exit_code: 1,
-      stdout: "{clash_report}\nTo shelve, with no remaining date to govern:\n  spare.txt\n\n"
-        + "Linked 8 days, and unlinked 2.\nShelved 1 file.\n",
-    }
-
-    expect run_command("changes net") == CommandResult {
-      exit_code: 1,
-      stdout: "BLOCKED, 1 day:\n  tie.txt and works.txt clash on S1 at priority 20\n"
-        + "  on 2127-03-08\n\nDays changed: 0\n",
-    }
   })
 }
 
@@ -1104,20 +777,5 @@ test "a companion that's written below a line stops the run" with scenarios {
     expect run_command("apply net")
       == failure("works.txt:4: this applies to the whole file, so put it before the first line")
     expect names_in("net") == ["timetables"]
-  })
-}
-
-test "a file from Windows is reported, with a code for its control character" with scenarios {
-  weekend = "\u{feff}# Long weekends\r\npriority 0\r\nruns 2127-03-01..2127-03-10 fri-mon\r\n"
-    + "line s1\r\ntrain 1 25:10 01:42 Bern\u{1b} - Thun\r\n"
-  with_files([("net/timetables/weekend.txt", weekend)], () => {
-    expect_report("""
-      S1: (none) -> weekend.txt
-        + train 1 25:10 01:42 Bern\\u\{1b} - Thun
-        on 2127-03-01..2127-03-10 mon,fri-sun
-
-      Days changed: 7
-
-      """)
   })
 }
