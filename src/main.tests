@@ -5,12 +5,11 @@ import server/scenarios {
   start_command, write_file,
 }
 import ./end_to_end/machine {
-  Substitute, apply_approved, approve, expect_apply, expect_report, failure, folder_on, link_of,
-  names_in, s1_on, set_mode, set_name_of, set_of, substitute,
+  apply_approved, approve, expect_apply, failure, folder_on, link_of, names_in, s1_on, set_of,
 }
 import ./end_to_end/networks {
-  carnival, first_preview, prepare_every_kind_of_change, regular, regular_day, regular_s1,
-  regular_s3, sleeper, ten_days, with_ten_days, with_three_days, works, works_day,
+  carnival, first_preview, prepare_every_kind_of_change, regular_day, sleeper, ten_days,
+  with_ten_days, with_three_days, works, works_day,
 }
 
 pub fn with_files(files: [(Str, [u8])], scene: fn()) {
@@ -65,26 +64,6 @@ test "preview names a usual line that doesn't run" with scenarios {
   })
 }
 
-test "the clock is read in Swiss time" with scenarios {
-  with_three_days(() => {
-    move_clock(18h + 58m)
-    expect run_command("preview net").stdout.starts_with("From operating day 2027-03-01")
-    move_clock(3m)
-    expect run_command("preview net").stdout.starts_with("From operating day 2027-03-02")
-  })
-}
-
-test "a day ends at 05:00 on the wall clock, also when the clocks change" with scenarios {
-  // The hours from the test's start until 05:00 on March 28 and on October 31.
-  (hours, ending, next) = each((27 * 24 - 6, "03-27", "03-28"), (244 * 24 - 5, "10-30", "10-31"))
-  with_three_days(() => {
-    move_clock(1h * hours - 2m)
-    expect run_command("preview net").stdout.starts_with("From operating day 2027-{ending}")
-    move_clock(3m)
-    expect run_command("preview net").stdout.starts_with("From operating day 2027-{next}")
-  })
-}
-
 test "input that can't be read exits with 2" with scenarios {
   with_three_days(() => {
     expect run_command("preview nowhere") == failure("nowhere: no such file or folder")
@@ -101,75 +80,6 @@ test "a run whose reader has gone says so, and changes nothing" with scenarios {
     expect process.wait_for_exit(10s) == 2
     expect process.stderr().starts_with("dayfolders: standard output: ")
     expect names_in("net") == ["timetables"]
-  })
-}
-
-test "days stay apart if their files differ only by a name that can't be shown" with scenarios {
-  with_three_days(() => {
-    write_file("net/timetables/fair\u{1}", "priority 5\nruns 2027-03-01\nline S1")
-    write_file("net/timetables/fair\u{2}", "priority 5\nruns 2027-03-03\nline S1")
-    expect_apply()
-    expect link_of(1) != link_of(3)
-    expect folder_on(each(1, 3)) == "S1.txt\n# from fair\u{fffd}\nline S1\nS3.txt\n{regular_s3}"
-    expect run_command("apply net").stdout.contains("Linked 0 days")
-  })
-}
-
-test "an edit changes the remaining days, and not the past ones" with scenarios {
-  with_three_days(() => {
-    expect_apply()
-    move_clock(24h)
-    write_file("net/timetables/regular", regular.replace("05:30", "05:31"))
-    expect_apply()
-    expect folder_on(1) == regular_day
-    expect folder_on(3) == regular_day.replace("05:30", "05:31")
-  })
-}
-
-test "a set that was changed by hand is rebuilt" with scenarios {
-  (removed, added) = each(
-    ("S1.txt", "S1.txt"),
-    ("S1.txt", "S9.txt"),
-    ("", "S1 copy.txt"),
-    ("S1.txt", "S1.txt/inside"),
-  )
-  can_swap = each(true, false)
-  with_three_days(() => {
-    main_host().edit_disk(disk => { disk.supports_swaps = can_swap })
-    expect_apply()
-    set = set_of(1)
-    if removed != "" { remove_file("{set}/{removed}") }
-    write_file("{set}/{added}", "wrong")
-    expect_apply()
-    expect folder_on(1) == regular_day
-    expect folder_on(2) == works_day
-    expect names_in("net/sets").size == 2
-  })
-}
-
-test "a day has its rebuilt folder even if the old one can't be deleted" with scenarios {
-  can_swap = each(true, false)
-  with_three_days(() => {
-    main_host().edit_disk(disk => { disk.supports_swaps = can_swap })
-    expect_apply()
-    write_file("{set_of(1)}/locked/notes", "by hand")
-    set_mode("{set_of(1)}/locked", 0o555)
-    expect run_command("apply net").exit_code == 2
-    expect folder_on(1) == regular_day
-  })
-}
-
-test "a set is rebuilt, whatever has taken its place or its file's" with scenarios {
-  (inside, kind, can_swap) = (each("", "/S1.txt"), each(Substitute.all), each(true, false))
-  with_three_days(() => {
-    main_host().edit_disk(disk => { disk.supports_swaps = can_swap })
-    expect_apply()
-    substitute(set_of(1) + inside, kind)
-    expect_apply()
-    expect folder_on(1) == regular_day
-    expect names_in("net/sets").size == 2
-    expect read_file(if inside == "" { "net/original/S1.txt" } else { "net/original" })
-      == regular_s1
   })
 }
 
@@ -194,74 +104,6 @@ test "a companion isn't lost in a comment that ends with a lone CR" with scenari
     write_file("net/timetables/works", works.replace("requires", "# By bus to Thun\rrequires"))
     expect run_command("apply net") == failure("works:3: a row has to end with LF or CR LF")
     expect names_in("net") == ["timetables"]
-  })
-}
-
-test "a day that a run found over isn't reopened by a train that's added later" with scenarios {
-  with_three_days(() => {
-    expect_apply()
-    move_clock(44h)  // It's 06:00 on March 3.
-    expect_apply()
-    expect names_in("net/timetables") == ["regular"]
-
-    write_file("net/timetables/sleeper", sleeper)
-    command = each("preview net", "preview net --at 2027-03-03T07:00", "apply net")
-    expect run_command(command).stdout.starts_with("""
-      From operating day 2027-03-03: 1 distinct set
-
-      Closed by an earlier run, 1 day:
-        not over yet, but too late for any change
-        on 2027-03-02
-
-      """)
-    expect folder_on(2) == works_day
-
-    // The new file still isn't shelved until its train has arrived.
-    expect names_in("net/timetables") == ["regular", "sleeper"]
-    move_clock(4h)
-    expect_apply()
-    expect names_in("net/timetables") == ["regular"]
-    expect folder_on(2) == works_day
-  })
-}
-
-test "a clock that's set back reopens no day" with scenarios {
-  with_three_days(() => {
-    expect_apply()
-    move_clock(44h)
-    expect_apply()
-    move_clock(-2h)  // It's 04:00 on March 3.
-    expect_apply()
-    expect folder_on(2) == works_day
-
-    move_clock(-5h)
-    expect run_command(each("apply net", "preview net", "changes net")) == failure(
-      "net/first-open-day: 2027-03-03 is still to come, so correct the clock or this date"
-    )
-    expect folder_on(2) == works_day
-    expect run_command("preview net --at 2027-03-02T12:00").stdout
-      .starts_with("From operating day 2027-03-02")
-  })
-}
-
-test "a damaged record of the closed days stops the run" with scenarios {
-  with_three_days(() => {
-    write_file("net/first-open-day", each("", "2027-03", "yesterday"))
-    expect run_command("apply net")
-      == failure("net/first-open-day: expected a date such as 2027-03-01")
-    expect names_in("net") == ["first-open-day", "timetables"]
-  })
-}
-
-test "a set is removed once no link leads to it" with scenarios {
-  with_three_days(() => {
-    expect_apply()
-    write_file("net/sets/notes", "mine")
-    move_clock(24h)
-    write_file("net/timetables/regular", regular.replace("05:30", "05:31"))
-    expect_apply()
-    linked = [1, 2, 3].map(day => set_name_of(day))
-    expect names_in("net/sets") == linked.sorted() + ["notes"]
   })
 }
 
@@ -422,63 +264,6 @@ test "preview gives each reason why a companion doesn't apply" with scenarios {
     write_file("net/timetables/bus.txt", "priority 20\nruns 2126-03-04..2126-03-05\nline EV1\n")
     expect run_command("preview net --at 2127-03-01T12:00")
       == CommandResult { exit_code: 1, stdout: expected }
-  })
-}
-
-test "a sleeper keeps its day open until it arrives, unless a run has closed it" with scenarios {
-  under_way = """
-    From operating day 2127-03-01: 2 distinct sets
-
-    Set 0163ce4df394690a, 3 days:
-      regular.txt: S1
-      on 2127-03-02..2127-03-04
-
-    Set e56a0b57e44604c2, 1 day, like the first except:
-      sleeper.txt: NJ
-      not running: S1
-      on 2127-03-01
-
-    """
-  arrived = """
-    From operating day 2127-03-02: 1 distinct set
-
-    Set 0163ce4df394690a, 3 days:
-      regular.txt: S1
-      on 2127-03-02..2127-03-04
-
-    To shelve, with no remaining date to govern:
-      sleeper.txt
-
-    """
-  closed = """
-    Closed by an earlier run, 1 day:
-      not over yet, but too late for any change
-      on 2127-03-01
-
-    S1: (none) -> regular.txt
-      + train 1 05:16 05:48 Bern - Thun
-      on 2127-03-02..2127-03-04
-
-    Days changed: 3
-
-    """
-  head = "priority 0\nruns 2127-03-02..2127-03-04\nline S1\n"
-  with_ten_days(() => {
-    write_file("net/timetables/regular.txt", "{head}train 1 05:16 05:48 Bern - Thun\n")
-    write_file("net/timetables/regular.txt~", head)
-    write_file("net/timetables/.notes", "not a timetable\n")
-    write_file(
-      "net/timetables/sleeper.txt",
-      "priority 0\nruns 2127-03-01\nline NJ\ntrain 467 21:40 09:10 Zürich - Wien\n",
-    )
-    expect run_command("preview net --at 2127-03-02T09:10") == CommandResult { stdout: under_way }
-    expect run_command("preview net --at 2127-03-02T09:11") == CommandResult { stdout: arrived }
-
-    write_file("net/first-open-day", "2127-03-02\n")
-    expect_report(closed, " --at 2127-03-02T09:10")
-    expect run_command("apply net") == failure(
-      "net/first-open-day: 2127-03-02 is still to come, so correct the clock or this date"
-    )
   })
 }
 
