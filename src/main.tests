@@ -1,280 +1,8 @@
-// These tests run the real main on a simulated machine. Its clock starts on Monday 2027-03-01, at
-// 10:00 in Switzerland.
-import server/scenarios {
-  CommandResult, check_concurrent, main_host, move_clock, read_file, remove_file, run_command,
-  start_command, write_file,
-}
-import ./end_to_end/machine {
-  apply_approved, approve, expect_apply, failure, folder_on, link_of, names_in, s1_on, set_of,
-}
-import ./end_to_end/networks {
-  carnival, first_preview, prepare_every_kind_of_change, regular_day, sleeper, ten_days,
-  with_ten_days, with_three_days, works, works_day,
-}
+// The tests of the whole program are in end_to_end/, by subject. They all start it from here.
+import server/scenarios
 
+// Installs the real main on a simulated machine. Its clock starts on Monday 2027-03-01, at 10:00
+// in Switzerland.
 pub fn with_files(files: [(Str, [u8])], scene: fn()) {
   scenarios.run(main, autostart: false, files: files, scene)
-}
-
-test "preview lists the sets and the files to shelve, and skips backups" with scenarios {
-  with_three_days(() => {
-    write_file("net/timetables/works~", works)
-    write_file("net/timetables/.works.swp", [0xff])
-    expect run_command("preview net") == CommandResult { stdout: first_preview }
-  })
-}
-
-test "preview explains blocked days, and shows gaps in the service" with scenarios {
-  with_three_days(() => {
-    write_file("net/timetables/fair", "priority 5\nruns 2027-03-05\nline S1")
-    write_file("net/timetables/race", "priority 5\nruns 2027-03-05\nline S1")
-    write_file(
-      "net/timetables/tour",
-      "priority 5\nruns 2027-03-05\nrequires bus\nrequires boat\nrequires race\nline S3",
-    )
-    expected = """
-      From operating day 2027-03-04: 0 distinct sets
-
-      No line runs, 1 day:
-        on 2027-03-04
-
-      BLOCKED, 1 day:
-        fair and race clash on S1 at priority 5
-        tour requires bus, which doesn't run then
-        tour requires boat, which isn't among the timetables
-        tour requires race, which doesn't govern S1 then
-        on 2027-03-05
-
-      To shelve, with no remaining date to govern:
-        carnival
-        regular
-        works
-
-      """
-    expect run_command("preview net --at 2027-03-04T12:00")
-      == CommandResult { exit_code: 1, stdout: expected }
-  })
-}
-
-test "preview names a usual line that doesn't run" with scenarios {
-  with_three_days(() => {
-    write_file("net/timetables/fair", "priority 5\nruns 2027-03-04\nline S1")
-    expect run_command("preview net").stdout
-      .contains("  fair: S1\n  not running: S3\n  on 2027-03-04\n")
-  })
-}
-
-test "input that can't be read exits with 2" with scenarios {
-  with_three_days(() => {
-    expect run_command("preview nowhere") == failure("nowhere: no such file or folder")
-    expect run_command("preview net --at noon").exit_code == 2
-    write_file("net/timetables/typo", "priority 1\npriority 2")
-    expect run_command("preview net") == failure("typo:2: the file already has a priority")
-  })
-}
-
-test "a run whose reader has gone says so, and changes nothing" with scenarios {
-  with_three_days(() => {
-    process = start_command(each("apply net", "preview net", "changes net"))
-    process.close_output()
-    expect process.wait_for_exit(10s) == 2
-    expect process.stderr().starts_with("dayfolders: standard output: ")
-    expect names_in("net") == ["timetables"]
-  })
-}
-
-test "nothing is changed if a file has a mistake, or a folder is in a link's place" with scenarios {
-  with_three_days(() => {
-    write_file("net/timetables/typo", "")
-    expect run_command("apply net") == failure(`typo: the file has no "priority" row`)
-    expect names_in("net") == ["timetables"]
-
-    remove_file("net/timetables/typo")
-    write_file("net/days/2027-03-02/mine", "by hand")
-    expect run_command("apply net")
-      == failure("net/days/2027-03-02: isn't a link, so move it away first")
-    expect names_in("net/days") == ["2027-03-02"]
-    expect read_file("net/days/2027-03-02/mine") == "by hand"
-  })
-}
-
-test "a companion isn't lost in a comment that ends with a lone CR" with scenarios {
-  with_three_days(() => {
-    remove_file("net/timetables/bus")
-    write_file("net/timetables/works", works.replace("requires", "# By bus to Thun\rrequires"))
-    expect run_command("apply net") == failure("works:3: a row has to end with LF or CR LF")
-    expect names_in("net") == ["timetables"]
-  })
-}
-
-test "whatever fails, each day is whole, no file is lost and the next run finishes" with scenarios {
-  set_time_limit(120s)
-  new_regular_day = regular_day.replace("06:08", "06:09")
-  new_works_day = works_day.replace("06:08", "06:09")
-  with_three_days(() => {
-    prepare_every_kind_of_change()
-
-    // A jump of the date would rightly change which days remain.
-    first_run = simulate(except: [:clock_jump], () => run_command("apply net"))
-    expect folder_on(1) == regular_day or folder_on(1) == new_regular_day
-    expect folder_on(2) == works_day or folder_on(2) == new_works_day
-    expect folder_on(3) == regular_day or folder_on(3) is none
-    expect (read_file("net/timetables/fair") else read_file("net/shelf/fair")) == carnival
-
-    if first_run.exit_code != 0 { expect_apply() }
-    scenarios.power_loss()
-    expect names_in("net/days") == ["2027-03-01", "2027-03-02"]
-    expect folder_on(1) == new_regular_day
-    expect folder_on(2) == new_works_day
-    expect names_in("net/timetables") == ["bus", "regular", "works"]
-    expect read_file("net/shelf/fair") == carnival
-    expect names_in("net/sets").size == 2
-  })
-}
-
-test "whatever fails, a day whose files were shelved stays closed" with scenarios {
-  set_time_limit(120s)
-  with_three_days(() => {
-    expect_apply()
-    move_clock(44h)
-    _ = simulate(except: [:clock_jump], () => run_command("apply net"))
-    scenarios.power_loss()
-    was_shelved = names_in("net/timetables") != ["bus", "regular", "works"]
-
-    write_file("net/timetables/sleeper", sleeper)
-    expect_apply()
-    with_sleeper =
-      works_day.replace("S1.txt", "NJ.txt\n# from sleeper\nline NJ\ntrain 7 21:40 09:10\nS1.txt")
-    expect folder_on(2) == works_day or (not was_shelved and folder_on(2) == with_sleeper)
-  })
-}
-
-test "whatever fails, a day has a folder while its set is rebuilt" with scenarios {
-  set_time_limit(120s)
-  with_three_days(() => {
-    expect_apply()
-    set = set_of(1)
-    write_file("{set}/notes", "by hand")
-
-    _ = simulate(except: [:clock_jump], () => run_command("apply net"))
-    expect folder_on(1) == regular_day or folder_on(1) == "{regular_day}notes\nby hand"
-    expect_apply()
-    scenarios.power_loss()
-    expect folder_on(1) == regular_day
-    expect folder_on(2) == works_day
-    expect names_in("net/sets").size == 2
-  })
-}
-
-test "a failed apply doesn't repair a set under a day that's leaving it" with scenarios {
-  command = each(apply_approved, "apply net")
-  trains = "train 1 05:20 05:48 Bern - Thun\n".repeat(100)
-  with_ten_days(() => {
-    expect_apply()
-    retimed = (s1_on("2127-03-05") else panic("it was published")).replace("05:16", "05:20")
-    path = "net/sets/{names_in("net/sets")[0]}/S1.txt"
-    remove_file(path)
-    write_file(path, retimed)
-    write_file("net/timetables/works.txt", "priority 9\nruns 2127-03-05\nline S1\n{trains}")
-    approve()
-    main_host().edit_disk(disk => { disk.max_file_size = 512 })
-    expect run_command(command).exit_code == 2
-    expect s1_on("2127-03-05") == retimed
-
-    main_host().edit_disk(disk => { disk.max_file_size = 1 << 20 })
-    expect run_command(command).stdout
-      .ends_with("Linked 1 day, and unlinked 0.\nShelved 0 files.\n")
-    expect s1_on("2127-03-04")?.contains("05:16") == true
-    expect names_in("net/sets").size == 2
-  })
-}
-
-test "whatever fails, the days after --until keep their links and folders" with scenarios {
-  set_time_limit(120s)
-  with_three_days(() => {
-    prepare_every_kind_of_change()
-    later = (link_of(2), link_of(3))
-
-    // A jump of the date would rightly change which days remain.
-    _ = simulate(except: [:clock_jump], () => run_command("apply net --until 2027-03-01"))
-    scenarios.power_loss()
-    expect (link_of(2), link_of(3)) == later
-    expect (folder_on(2), folder_on(3)) == (works_day, regular_day)
-  })
-}
-
-test "two runs up to different dates act as if one ran after the other" with scenarios {
-  set_time_limit(120s)
-  with_three_days(() => {
-    prepare_every_kind_of_change()
-    approve(" --until 2027-03-01")
-    check_concurrent("{apply_approved} --until 2027-03-01", "apply net --until 2027-03-02")
-  })
-}
-
-test "two commands at once act as if one ran after the other" with scenarios {
-  set_time_limit(120s)
-  (first, second) = each(("apply", "apply"), ("apply", "preview"), ("preview", "apply"))
-  with_three_days(() => {
-    prepare_every_kind_of_change()
-    check_concurrent("{first} net", "{second} net")
-  })
-}
-
-test "a report or an approved apply acts wholly before or after another apply" with scenarios {
-  set_time_limit(120s)
-  (first, second) = each(
-    (apply_approved, "apply net"),
-    ("apply net", apply_approved),
-    ("apply net", "changes net"),
-    ("changes net", "apply net"),
-  )
-  with_three_days(() => {
-    prepare_every_kind_of_change()
-    approve()
-    check_concurrent(first, second)
-  })
-}
-
-test "preview gives each reason why a companion doesn't apply" with scenarios {
-  expected = """
-    From operating day 2127-03-01: 1 distinct set
-
-    Set 0163ce4df394690a, 2 days:
-      regular.txt: S1
-      on 2127-03-01..2127-03-02
-
-    No line runs, 1 day:
-      on 2127-03-03
-
-    BLOCKED, 2 days:
-      works.txt requires bus.txt, which doesn't run then
-      works.txt requires boat.txt, which isn't among the timetables
-      works.txt requires regular.txt, which doesn't govern S1 then
-      on 2127-03-04..2127-03-05
-
-    """
-  with_ten_days(() => {
-    write_file("net/timetables/regular.txt", ten_days.replace("03-10", "03-05\nexcept 2127-03-03"))
-    write_file(
-      "net/timetables/works.txt",
-      "priority 20\nruns 2127-03-04..2127-03-05\n"
-        + "requires bus.txt\nrequires boat.txt\nrequires regular.txt\nline S1\n",
-    )
-    write_file("net/timetables/bus.txt", "priority 20\nruns 2126-03-04..2126-03-05\nline EV1\n")
-    expect run_command("preview net --at 2127-03-01T12:00")
-      == CommandResult { exit_code: 1, stdout: expected }
-  })
-}
-
-test "a companion that's written below a line stops the run" with scenarios {
-  with_ten_days(() => {
-    write_file(
-      "net/timetables/works.txt",
-      "priority 20\nruns 2127-03-01\nline S1\nrequires bus.txt\n",
-    )
-    expect run_command("apply net")
-      == failure("works.txt:4: this applies to the whole file, so put it before the first line")
-    expect names_in("net") == ["timetables"]
-  })
 }
