@@ -11,7 +11,7 @@ pub data NotADate { path: Text }
 pub data ClockIsBehind { path: Text, first_open: Day }
 
 // Returns none if `apply` has never run here.
-pub fn first_open(top: io.Folder) -> Day? {
+fn first_open(top: io.Folder) -> Day? {
   text = top.read(record) catch io.Error { reason: :missing, .. } { return none }
   day = calendar.parse_day(text.utf8_lossy().trim())
     else fail NotADate { path: top.name_of(record) }
@@ -20,13 +20,19 @@ pub fn first_open(top: io.Folder) -> Day? {
 
 // No run closes its own date, so a later record means that one of the two clocks was wrong. To
 // carry on would leave today's link out of date, unnoticed.
-pub fn first_open_as_of(top: io.Folder, today: Day) -> Day? {
+pub fn first_open_today(top: io.Folder, today: Day) -> Day? {
   recorded = first_open(top)
   if recorded is some(day) and day > today {
     fail ClockIsBehind { path: top.name_of(record), first_open: day }
   }
 
   recorded
+}
+
+// For a date that the user chose. A later record can't have been there yet, so it's left out.
+pub fn first_open_as_of(top: io.Folder, chosen: Day) -> Day? {
+  recorded = try first_open(top)
+  if recorded > chosen { none } else { recorded }
 }
 
 // It saves even if the date is the same, since the run that wrote it may have failed to sync it.

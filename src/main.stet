@@ -3,7 +3,6 @@ import io
 import printf
 import system
 import time
-import tzdata
 import zone
 import ./calendar { Day, Span }
 import ./closed_days
@@ -12,6 +11,7 @@ import ./day_links
 import ./detours { Detour }
 import ./network { Network }
 import ./plan { Plan }
+import ./planning
 import ./preview
 import ./published
 import ./report
@@ -45,83 +45,57 @@ const exit_failed: u8 = 2
 
 data NotApproved {}
 
-data UntilTooEarly { first_open: Day }
-
-fn swiss_time() -> zone.LocalTime {
-  switzerland = tzdata.load("Europe/Zurich") else panic("the time zone is built in")
-  switzerland.to_local(Clock.now())
-}
-
 fn say(rows: [Text]) {
   io.write_stdout(rows.map(row => "{printf.replace_control_chars(row)}\n").join(""))
 }
 
-fn plan_as_of(network: Network, now: zone.LocalTime, first_open: Day?, until: time.Date?) -> Plan {
-  planned =
-    Plan(network, plan.first_remaining_day(network.files, now), first_open, until?.day_number())
-  span = planned.span
-  if span.ends_before(span.first) { fail UntilTooEarly { first_open: span.first } }
-  planned
+// No `apply` can run until this is dropped.
+data Reading { top: io.Folder, lock: io.Lock, network: Network, plan: Plan }
+
+fn start_reading(dir: Path, options: PreviewOptions) -> Reading {
+  claim if succeeds { result.plan.decides_every_day(result.network) }
+
+  top = io.Folder.open_to_read(dir)
+  lock = top.lock(shared: true)
+  network = Network(sources.load(top))
+  plan = planning.plan_run(top, network, options.at, options.until)
+  Reading { top, lock, network, plan }
 }
 
-fn plan_for_now(top: io.Folder, network: Network, until: time.Date?) -> Plan {
-  now = swiss_time()
-  first_open = closed_days.first_open_as_of(top, now.date.day_number())
-  plan_as_of(network, now, first_open, until)
-}
-
-// A record that's later than the chosen date can't have been there yet, so it's left out.
-fn plan_for(top: io.Folder, network: Network, chosen: zone.LocalTime?, until: time.Date?) -> Plan {
-  at = chosen else return plan_for_now(top, network, until)
-  recorded = closed_days.first_open(top)
-  first_open = if recorded is some(day) and day > at.date.day_number() { none } else { recorded }
-  plan_as_of(network, at, first_open, until)
-}
-
-fn read_plan(
-  dir: Path,
-  at: zone.LocalTime?,
-  until: time.Date?,
-) -> (Network, Plan, List<Timetable>) {
+fn read_plan(dir: Path, options: PreviewOptions) -> (Network, Plan, List<Timetable>) {
   claim if succeeds { result.1.decides_every_day(result.0) }
 
   // It holds the lock, so to wait for a slow reader here would hold up every `apply`.
   claim never uses Console
 
-  top = io.Folder.open_to_read(dir)
-  _lock = top.lock(shared: true)
-  network = Network(sources.load(top))
-  planned = plan_for(top, network, at, until)
-  (network, planned, sources.load_shelf(top))
+  Reading { top, lock: _lock, network, plan } = start_reading(dir, options)
+  (network, plan, sources.load_shelf(top))
 }
 
-fn run_preview(dir: Path, at: zone.LocalTime?, until: time.Date?) -> Plan {
+fn run_preview(dir: Path, options: PreviewOptions) -> Plan {
   claim never uses files except [files.read, io.Folder.lock]
 
-  (network, planned, shelf) = read_plan(dir, at, until)
-  say(preview.rows(network, planned, daily_sets.of_plan(network, planned), shelf))
-  planned
+  (network, plan, shelf) = read_plan(dir, options)
+  say(preview.rows(network, plan, daily_sets.of_plan(network, plan), shelf))
+  plan
 }
 
-fn read_report(dir: Path, at: zone.LocalTime?, until: time.Date?) -> (Text, Plan) {
+fn read_report(dir: Path, options: PreviewOptions) -> (Text, Plan) {
   // It holds the lock, as `read_plan` does.
   claim never uses Console
 
-  top = io.Folder.open_to_read(dir)
-  _lock = top.lock(shared: true)
-  network = Network(sources.load(top))
-  planned = plan_for(top, network, at, until)
-  sets = daily_sets.of_plan(network, planned)
-  folders = published.read(dir, top, planned.span)
-  (report.text(network, planned, sets, folders, sources.load_shelf(top)), planned)
+  Reading { top, lock: _lock, network, plan } = start_reading(dir, options)
+  sets = daily_sets.of_plan(network, plan)
+  folders = published.read(dir, top, plan.span)
+  (report.text(network, plan, sets, folders, sources.load_shelf(top)), plan)
 }
 
-fn run_changes(dir: Path, at: zone.LocalTime?, until: time.Date?) -> Plan {
+fn run_changes(dir: Path, options: PreviewOptions) -> Plan {
   claim never uses files except [files.read, io.Folder.lock]
 
-  (text, planned) = read_report(dir, at, until)
+  (text, plan) = read_report(dir, options)
   io.write_stdout(text)
-  planned
+  plan
 }
 
 // A set that's named in `untouchable` and needs repair is left as it is, and planned under another
@@ -282,7 +256,7 @@ fn run_apply(dir: Path, approved: List<u8>?, until: time.Date?) -> Plan {
   claim before closed_days.close_before(_, first_day) {
     any sources.load(_) returned files {
       any closed_days.first_open(_) returned recorded {
-        any swiss_time() returned now {
+        any planning.swiss_time() returned now {
           every day: Day {
             (day < first_day) == (day < (recorded else day) or plan.is_over(files, day, now))
           }
@@ -294,7 +268,7 @@ fn run_apply(dir: Path, approved: List<u8>?, until: time.Date?) -> Plan {
   // No file is shelved if it governs a day that isn't over.
   claim before sources.shelve(_, shelved_from, chosen) {
     any sources.load(_) returned files {
-      identical(shelved_from.files, files) and any swiss_time() returned now {
+      identical(shelved_from.files, files) and any planning.swiss_time() returned now {
         every id in chosen.retired {
           every day: Day {
             every line: Text {
@@ -341,7 +315,7 @@ fn run_apply(dir: Path, approved: List<u8>?, until: time.Date?) -> Plan {
   top = io.Folder.open_to_edit(dir)
   _lock = top.lock()
   network = Network(sources.load(top))
-  planned = plan_for_now(top, network, until)
+  planned = planning.plan_run(top, network, none, until)
   shelf = sources.load_shelf(top)
 
   home = io.real_path(dir)
@@ -393,8 +367,8 @@ fn run_apply(dir: Path, approved: List<u8>?, until: time.Date?) -> Plan {
 
 fn run(command: Command) -> Plan {
   match command {
-    :preview(dir, options) => run_preview(dir.path(), options.at, options.until)
-    :changes(dir, options) => run_changes(dir.path(), options.at, options.until)
+    :preview(dir, options) => run_preview(dir.path(), options)
+    :changes(dir, options) => run_changes(dir.path(), options)
     :apply(dir, options) => {
       // It's read before the lock is taken, since it may be a pipe from `changes`.
       approved = options.approved.map(file => io.read(file.path()))
@@ -412,7 +386,7 @@ fn main() -> u8 {
       NotApproved(_) => "the changes aren't the ones approved, so nothing was changed"
       routes.WouldFollow(days) => "{calendar.date(days.follower)} leads through the link of "
         + "{calendar.date(days.followed)} and would change with it, so nothing was changed"
-      UntilTooEarly(days) =>
+      planning.UntilTooEarly(days) =>
         "--until is before the first open day, {calendar.date(days.first_open)}"
       sources.EditedMeanwhile(_) => "the timetables changed during the run, so run it again"
       day_links.NotALink(entry) => "{entry.path}: isn't a link, so move it away first"
