@@ -10,6 +10,8 @@ fn rows_of(contents: [u8]) -> List<Text> {
   system.decode_file_name(contents).lines().map(row => "{row}")
 }
 
+// Control characters are replaced as `daily_sets.extract` does it, so that two sources which would
+// be shown alike count as the same.
 fn source_of(file: List<u8>?) -> Text {
   contents = file else return "(none)"
   if rows_of(contents).first()?.strip_prefix("# from ") is some(name) and not name.is_empty() {

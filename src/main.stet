@@ -1,6 +1,5 @@
 import cli
 import io
-import printf
 import system
 import time
 import zone
@@ -10,6 +9,7 @@ import ./daily_sets { DailySet }
 import ./day_links
 import ./detours { Detour }
 import ./network { Network }
+import ./notices
 import ./plan { Plan }
 import ./planning
 import ./preview
@@ -19,6 +19,7 @@ import ./routes { Linked }
 import ./set_folders
 import ./sources
 import ./timetable { Timetable }
+import ./wording
 
 // Builds each operating day's folder from the files in DIR/timetables.
 type Command =
@@ -44,10 +45,6 @@ const exit_blocked: u8 = 1
 const exit_failed: u8 = 2
 
 data NotApproved {}
-
-fn say(rows: [Text]) {
-  io.write_stdout(rows.map(row => "{printf.replace_control_chars(row)}\n").join(""))
-}
 
 // No `apply` can run until this is dropped.
 data Reading { top: io.Folder, lock: io.Lock, network: Network, plan: Plan }
@@ -76,7 +73,7 @@ fn run_preview(dir: Path, options: PreviewOptions) -> Plan {
   claim never uses files except [files.read, io.Folder.lock]
 
   (network, plan, shelf) = read_plan(dir, options)
-  say(preview.rows(network, plan, daily_sets.of_plan(network, plan), shelf))
+  io.write_stdout(preview.text(network, plan, daily_sets.of_plan(network, plan), shelf))
   plan
 }
 
@@ -342,9 +339,10 @@ fn run_apply(dir: Path, approved: List<u8>?, until: time.Date?) -> Plan {
     text = report.text(network, planned, sets, published.read(dir, top, planned.span), shelf)
     if not report.is_saved_as(text, saved) { fail NotApproved {} }
     io.write_stdout(text)
-    for section in preview.shelf_sections(network, planned) { say([""] + section) }
+    to_shelve = notices.to_shelve(network, planned)
+    if not to_shelve.is_empty() { io.write_stdout("\n{wording.join(to_shelve)}") }
   } else {
-    say(preview.rows(network, planned, sets, shelf))
+    io.write_stdout(preview.text(network, planned, sets, shelf))
   }
 
   closed_days.close_before(top, planned.span.first)
@@ -357,11 +355,10 @@ fn run_apply(dir: Path, approved: List<u8>?, until: time.Date?) -> Plan {
 
   // This comes last, so that a reader who leaves after the preview can't stop the work halfway.
   made = changes.count(change => change.target is not none)
-  say([
-    "",
-    "Linked {made.with_noun("day", "days")}, and unlinked {changes.size - made}.",
-    "Shelved {planned.retired.size.with_noun("file", "files")}.",
-  ])
+  io.write_stdout(
+    "\nLinked {made.with_noun("day", "days")}, and unlinked {changes.size - made}.\n"
+      + "Shelved {planned.retired.size.with_noun("file", "files")}.\n"
+  )
   planned
 }
 

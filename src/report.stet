@@ -1,34 +1,17 @@
 // Words what `apply` would change, as the text that's saved and approved.
-import printf
 import ./calendar { Day }
 import ./day_folders { DayFolders, Differences }
 import ./daily_sets { DailySet }
 import ./line_files { Difference }
 import ./network { Network }
+import ./notices
 import ./plan { Plan }
-import ./preview
 import ./timetable { Timetable }
+import ./wording { Section }
 
-// An approval rests on the text alone, so no two trains may look the same in it. That rules out
-// `replace_control_chars`, which has one sign for them all.
-fn escaped(train: Str) -> Text {
-  var shown = ""
-  for char in train.replace(`\u{`, `\u{5c}u{`).chars {
-    if char.is_unsafe_to_print() and char != '\t' {
-      shown.add("\\u\{{Int(char).hex(1)}}")
-    } else {
-      shown.push_char(char)
-    }
-  }
-
-  shown
-}
-
-fn line_section(difference: Difference, days: [Day]) -> List<Text> {
-  trains = difference.gone.map(train => "  - {escaped(train)}")
-    + difference.added.map(train => "  + {escaped(train)}")
-  heading = "{difference.line}: {difference.from} -> {difference.to}"
-  preview.section(heading, trains, days.sorted())
+fn line_section(difference: Difference, days: [Day]) -> Section {
+  title = "{difference.line}: {difference.from} -> {difference.to}"
+  Section.of_trains(title, difference.gone, difference.added, days.sorted())
 }
 
 fn sections(
@@ -37,30 +20,29 @@ fn sections(
   differences: Differences,
   withdrawn: [Day],
   shelf: [Timetable],
-) -> List<List<Text>> {
-  var found = preview.closed_sections(plan), changed = Set.of(withdrawn)
+) -> List<Section> {
+  var found = notices.closed_early(plan), changed = Set.of(withdrawn)
   for difference, days in differences {
     found.push(line_section(difference, days))
     changed.extend(days)
   }
 
   if not withdrawn.is_empty() {
-    found.push(preview.section("Blocked, so withdrawn:", [], withdrawn))
+    found.push(Section("Blocked, so withdrawn:", days: withdrawn))
   }
 
   for decided, days in plan.groups {
     if decided is :blocked(clashes, shortfalls) {
-      rows = preview.blocked_section(network, clashes, shortfalls, days)
-      found.push(rows.map(row => printf.replace_control_chars(row)))
+      found.push(notices.blocked(network, clashes, shortfalls, days))
     }
   }
 
-  found.append(preview.missed_sections(network, plan, shelf))
-  found.push(["Days changed: {changed.size}"])
+  found.append(notices.would_govern(network, plan, shelf))
+  found.push(Section("Days changed: {changed.size}"))
   found
 }
 
-// `published` has each day of the plan's span that has a link. The text is safe to print as it is.
+// `published` has each day of the plan's span that has a link.
 pub fn text(
   network: Network,
   plan: Plan,
@@ -84,7 +66,7 @@ pub fn text(
   blocked = plan.blocked_days()
   differences = day_folders.compare(published, day_folders.of_sets(network, sets), blocked)
   withdrawn = published.days.keys().filter(day => blocked.has(day)).sorted()
-  sections(network, plan, differences, withdrawn, shelf).join([""]).map(row => "{row}\n").join("")
+  wording.join(sections(network, plan, differences, withdrawn, shelf))
 }
 
 // A report has no CR of its own, so any that's left in `saved` makes it differ.
