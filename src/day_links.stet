@@ -1,9 +1,10 @@
-// The dated links in days/, such as 2027-03-06, each of which leads to a set.
+// Reads and changes the dated links in days/, such as 2027-03-06, each of which leads to a set. It
+// deals only with their text, and routes.stet follows them.
 import file_details
 import io
+import system
 import ./calendar { Day, Span }
 import ./daily_sets { DailySet }
-import ./routes
 import ./set_folders
 
 pub const folder = "days"
@@ -14,7 +15,14 @@ pub data Change { day: Day, target: Text? }
 
 pub data NotALink { path: Text }
 
-// Returns each link's target. A file or a folder in the place of a link in the span is
+// The text of the links that `apply` makes to this set.
+pub fn target_for(set_name: Str) -> Text { "../{set_folders.folder}/{set_name}" }
+
+pub fn read_target(top: io.Folder, path: Str) -> Text {
+  system.decode_file_name(file_details.link_target_in(top, path))
+}
+
+// Returns each dated link's target. A file or a folder in the place of a link in the span is
 // somebody's own work, so it's refused and never replaced.
 pub fn read_targets(top: io.Folder, span: Span) -> Map<Day, Text> {
   var targets = Map<Day, Text>()
@@ -23,13 +31,24 @@ pub fn read_targets(top: io.Folder, span: Span) -> Map<Day, Text> {
     day = calendar.parse_day(entry.name) else continue
     path = "{folder}/{entry.name}"
     if entry.stat.kind is :link {
-      targets[day] = routes.target_of(top, path)
+      targets[day] = read_target(top, path)
     } else if span.has(day) {
       fail NotALink { path: top.name_of(path) }
     }
   }
 
   targets
+}
+
+// Unlike `read_targets`, this also has those of links that aren't named by a date.
+pub fn read_all_targets(top: io.Folder) -> Set<Text> {
+  links = top.list(folder).filter(entry => entry.stat.kind is :link)
+  Set.of(links.map(link => read_target(top, "{folder}/{link.name}")))
+}
+
+// Links with the same text lead to the same place, so only one of them has to be followed.
+pub fn days_by_target(targets: Map<Day, Text>) -> Map<Text, List<Day>> {
+  targets.keys().group_by(day => targets[day])
 }
 
 // A day that's in a set leads to that set, and any other day has no link.
@@ -48,7 +67,7 @@ fn wanted_targets(sets: [DailySet]) -> Map<Day, Text> {
   for at, set in sets {
     invariant every day: Day { is_wanted(sets[..at], day, targets.get(day)) }
 
-    target = "../{set_folders.folder}/{set.name}"
+    target = target_for(set.name)
     spec earlier = targets
     for done, day in set.days {
       invariant every other: Day {
@@ -189,16 +208,4 @@ pub fn sync(top: io.Folder) {
   claim never uses files except [files.read, io.Folder.sync]
 
   if top.exists(folder) { top.sync(folder) }
-}
-
-// Returns every name on the way from every link, so a set is also kept for a link that was made by
-// hand. `home` is the real path of `top`.
-pub fn linked_names(top: io.Folder, home: Str) -> Set<Text> {
-  links = top.list(folder).filter(entry => entry.stat.kind is :link)
-  var names = Set<Text>()
-  for target in Set.of(links.map(link => routes.target_of(top, "{folder}/{link.name}"))) {
-    names.add_all(routes.follow(top, home, target).names)
-  }
-
-  names
 }

@@ -4,6 +4,7 @@
 import io
 import ./calendar { Day, Span }
 import ./daily_sets { DailySet }
+import ./day_links
 import ./network { Network }
 import ./routes { Linked, Route }
 import ./set_folders
@@ -15,7 +16,7 @@ pub data Detour {
 
 // A day that keeps its link gets its new folder when its own set is repaired.
 fn names_at_risk(route: Route, is_relinked: Bool) -> List<Text> {
-  route.names.keys().filter(name => is_relinked or route.target != "../{set_folders.folder}/{name}")
+  route.names.keys().filter(name => is_relinked or route.target != day_links.target_for(name))
 }
 
 fn is_in_the_way(route: Route, day: Day, relinked: Set<Day>, lacking: Set<Text>) -> Bool {

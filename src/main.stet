@@ -289,9 +289,9 @@ fn run_apply(dir: Path, approved: List<u8>?, until: time.Date?) -> Plan {
   }
 
   // The sets to keep are read from the links after those have changed.
-  claim before day_links.linked_names(_, _) { day_links.apply returned _ }
+  claim before routes.linked_names(_, _) { day_links.apply returned _ }
   claim before set_folders.remove_unused(_, kept) {
-    any day_links.linked_names(_, _) returned names { identical(names, kept) }
+    any routes.linked_names(_, _) returned names { identical(names, kept) }
   }
 
   // A run that succeeds has skipped no step, and there's no other way to the disk.
@@ -351,7 +351,7 @@ fn run_apply(dir: Path, approved: List<u8>?, until: time.Date?) -> Plan {
   set_folders.provide(top, network, sets)
   day_links.apply(top, final_links)
   sources.shelve(top, network, planned)
-  set_folders.remove_unused(top, day_links.linked_names(top, home))
+  set_folders.remove_unused(top, routes.linked_names(top, home))
 
   // This comes last, so that a reader who leaves after the preview can't stop the work halfway.
   made = changes.count(change => change.target is not none)

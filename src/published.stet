@@ -1,26 +1,17 @@
 // Reads what's really in the days' folders, whatever has been done to them by hand.
-import file_details
 import io
-import ./calendar { Day, Span }
+import ./calendar { Span }
 import ./daily_sets
 import ./day_folders { DayFolders, Version }
 import ./day_links
+import ./routes
 import ./set_folders
 
-fn set_paths(top: io.Folder) -> Set<Text> {
-  entries = top.list(set_folders.folder) catch io.Error { reason: :missing, .. } { return Set() }
+// Each set's path, by the text of the links that `apply` makes to it.
+fn set_paths(top: io.Folder) -> Map<Text, Text> {
+  entries = top.list(set_folders.folder) catch io.Error { reason: :missing, .. } { return Map() }
   sets = entries.filter(entry => entry.stat.kind is :folder and daily_sets.is_set_name(entry.name))
-  Set.of(sets.map(entry => "{set_folders.folder}/{entry.name}"))
-}
-
-// A link that was made by hand may be spelled in any way, so it's followed, which a Folder can't
-// do. Returns none if it leads to nothing, out of `dir` or around a loop.
-fn destination(dir: Path, day: Day) -> Text? {
-  link = "{day_links.folder}/{calendar.date(day)}"
-  file_details.resolve_inside_text(dir, link, :follow) catch e {
-    if e.reason is :missing | :not_folder | :denied | :invalid { return none }
-    fail e
-  }
+  Map.of(sets, entry => (day_links.target_for(entry.name), "{set_folders.folder}/{entry.name}"))
 }
 
 data Identity { device: Int, inode: Int }
@@ -52,21 +43,15 @@ fn read_set(top: io.Folder, path: Str, edit seen: Seen) -> Map<Text, Version> {
 // Has each day of the span that has a link, even one that leads to no set. `top` is `dir`,
 // opened and locked.
 pub fn read(dir: Path, top: io.Folder, span: Span) -> DayFolders {
-  targets = day_links.read_targets(top, span)
-  days = targets.keys().filter(day => span.has(day))
-  sets = set_paths(top)
+  targets = day_links.read_targets(top, span).filter((day, _) => span.has(day))
+  usual = set_paths(top)
+  sets = Set.of(usual.values())
   var folders = DayFolders {}, seen = Seen {}
-  for target, linked in days.group_by(day => targets[day]) {
-    for day in linked { folders.days[day] = folders.sets.size }
+  for target, days in day_links.days_by_target(targets) {
+    for day in days { folders.days[day] = folders.sets.size }
 
     // The links that `apply` made are read through `top` alone, which is what the lock is on.
-    usual = target.strip_prefix("../").map(path => "{path}")
-    leads_to = if usual is some(path) and sets.has(path) {
-      usual
-    } else {
-      destination(dir, linked[0])
-    }
-
+    leads_to = usual.get(target) else routes.destination(dir, days[0])
     if leads_to is some(path) and sets.has(path) {
       folders.sets.push(read_set(top, path, edit seen))
     } else {

@@ -1,5 +1,5 @@
-// Follows the links in days/ a name at a time, as a reader's system does, to find what they pass.
-// One that was made by hand may lead through other days' links, and so change when they do.
+// Follows the links in days/, to find what they pass and where they end. One that was made by hand
+// may be spelled in any way. It may also lead through other days' links, and change when they do.
 import file_details
 import io
 import system
@@ -34,13 +34,12 @@ fn names_in(path: Str) -> List<Text> {
   path.split('/').filter(name => name != "" and name != ".").map(name => "{name}")
 }
 
-pub fn target_of(top: io.Folder, path: Str) -> Text {
-  system.decode_file_name(file_details.link_target_in(top, path))
-}
-
+// Goes a name at a time, as a reader's system does.
+//
 // `target` is the text of a link in days/, and `home` is the real path of `top`. The program may
 // read nothing outside `top`, so the only folders that it knows there are those in `home`.
-pub fn follow(top: io.Folder, home: Str, target: Str) -> Route {
+// Along those, a path may go out by `..` and come back, which `destination` doesn't allow.
+fn follow(top: io.Folder, home: Str, target: Str) -> Route {
   base = names_in(home)
   var route = Route { target }, here = base + [day_links.folder], ahead = List<Text>(), links = 1
   route.enter(target, edit here, edit ahead)
@@ -69,18 +68,28 @@ pub fn follow(top: io.Folder, home: Str, target: Str) -> Route {
     links += 1
     if links > max_links { return Route { ..route, ending: :looped } }
     _ = here.pop()
-    route.enter(target_of(top, path), edit here, edit ahead)
+    route.enter(day_links.read_target(top, path), edit here, edit ahead)
   }
 
   route
+}
+
+// Where the day's link ends, as a path below `dir`. Returns none if it leads to nothing, out of
+// `dir` or around a loop. Unlike `follow`, it doesn't let a path go out by `..` and come back, so
+// the report counts such a day's folder as empty.
+pub fn destination(dir: Path, day: Day) -> Text? {
+  link = "{day_links.folder}/{calendar.date(day)}"
+  file_details.resolve_inside_text(dir, link, :follow) catch e {
+    if e.reason is :missing | :not_folder | :denied | :invalid { return none }
+    fail e
+  }
 }
 
 // Days whose links have the same text, and so the same route.
 pub data Linked { days: List<Day>, route: Route }
 
 pub fn of_days(top: io.Folder, home: Str, targets: Map<Day, Text>) -> List<Linked> {
-  targets.keys()
-    .group_by(day => targets[day])
+  day_links.days_by_target(targets)
     .map((target, days) => Linked { days, route: follow(top, home, target) })
 }
 
@@ -90,6 +99,14 @@ pub fn names_of(linked: [Linked]) -> Set<Text> {
 
 pub fn names_after(linked: [Linked], span: Span) -> Set<Text> {
   names_of(linked.filter(each => each.days.any(day => span.ends_before(day))))
+}
+
+// Returns every name on the way from every link in days/, so a set is also kept for a link that was
+// made by hand.
+pub fn linked_names(top: io.Folder, home: Str) -> Set<Text> {
+  var names = Set<Text>()
+  for target in day_links.read_all_targets(top) { names.add_all(follow(top, home, target).names) }
+  names
 }
 
 pub data WouldFollow { follower: Day, followed: Day }
