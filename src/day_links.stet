@@ -173,6 +173,14 @@ fn make(top: io.Folder, change: Change) {
   }
 }
 
+fn make_all(top: io.Folder, pending: [Change], syncs_each: Bool) {
+  clear_draft(top)
+  for change in pending {
+    make(top, change)
+    if syncs_each { top.sync(folder) }
+  }
+}
+
 pub fn apply(top: io.Folder, pending: [Change]) {
   // It makes all of these changes, and no others.
   claim before make(_, change) { pending.has(change) }
@@ -184,9 +192,7 @@ pub fn apply(top: io.Folder, pending: [Change]) {
 
   claim never uses files except [make, clear_draft, io.Folder.sync]
 
-  clear_draft(top)
-  for change in pending { make(top, change) }
-
+  make_all(top, pending, syncs_each: false)
   top.sync(folder)
 }
 
@@ -195,11 +201,7 @@ pub fn apply_in_turn(top: io.Folder, pending: [Change]) {
   claim before make(_, change) { pending.has(change) }
   claim never uses files except [make, clear_draft, io.Folder.sync]
 
-  clear_draft(top)
-  for change in pending {
-    make(top, change)
-    top.sync(folder)
-  }
+  make_all(top, pending, syncs_each: true)
 }
 
 // An earlier run may have stopped between changing a link and syncing that. A power cut could then
