@@ -136,6 +136,8 @@ pub fn relink(days: [Day], sets: [DailySet]) -> List<Change> {
   days.map(day => Change { day, target: wanted.get(day) })
 }
 
+pub fn unlink(days: [Day]) -> List<Change> { days.map(day => Change { day, target: none }) }
+
 fn clear_draft(top: io.Folder) {
   claim before io.Folder.remove(_, path, _) { path == draft }
   claim never uses files except [io.Folder.make_folders, io.Folder.remove]

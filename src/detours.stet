@@ -6,6 +6,7 @@ import ./calendar { Day, Span }
 import ./daily_sets { DailySet }
 import ./day_links
 import ./network { Network }
+import ./plan { Plan }
 import ./routes { Linked, Route }
 import ./set_folders
 
@@ -59,4 +60,33 @@ pub fn find(
   }
 
   detour
+}
+
+// Gives the detour's days their new folders, and repairs no set that any day leads to. A stand-in
+// is built for such a set, and is deleted like any other once its days have left it. Days in a
+// loop are unlinked first, which costs them nothing, since they lead to no folder.
+pub fn carry_out(top: io.Folder, network: Network, plan: Plan, linked: [Linked], detour: Detour) {
+  proved require plan.decides_every_day(network)
+  proved require every day in detour.looping { detour.days.has(day) }
+  proved require every day in detour.days {
+    plan.span.has(day) and not routes.is_followed(linked, plan.span, day)
+  }
+
+  // It changes only those days' links, and only to a set that's on the disk and right for the day.
+  claim before day_links.apply_in_turn(_, pending) {
+    any set_folders.provide(_, _, built) returned _ {
+      daily_sets.are_right(network, built, plan.span) and every change in pending {
+        detour.days.has(change.day)
+          and (change.target is none or day_links.is_wanted(built, change.day, change.target))
+      }
+    }
+  }
+
+  claim never uses files except [files.read, set_folders.provide, day_links.apply_in_turn]
+
+  if detour.days.is_empty() { return }
+  stand_ins = set_folders.sets_sparing(top, network, plan, routes.names_of(linked))
+  set_folders.provide(top, network, stand_ins)
+  day_links.apply_in_turn(top, day_links.unlink(detour.looping))
+  day_links.apply_in_turn(top, day_links.relink(detour.days, stand_ins))
 }

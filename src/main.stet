@@ -7,7 +7,7 @@ import ./calendar { Day, Span }
 import ./closed_days
 import ./daily_sets { DailySet }
 import ./day_links
-import ./detours { Detour }
+import ./detours
 import ./network { Network }
 import ./notices
 import ./plan { Plan }
@@ -93,56 +93,6 @@ fn run_changes(dir: Path, options: PreviewOptions) -> Plan {
   (text, plan) = read_report(dir, options)
   io.write_stdout(text)
   plan
-}
-
-// A set that's named in `untouchable` and needs repair is left as it is, and planned under another
-// name.
-fn sets_sparing(
-  top: io.Folder,
-  network: Network,
-  planned: Plan,
-  untouchable: Set<Text>,
-) -> List<DailySet> {
-  proved require planned.decides_every_day(network)
-  claim if succeeds {
-    daily_sets.are_right(network, result, planned.span) and daily_sets.are_shared(network, result)
-  }
-
-  var spared = List<Text>()
-  loop {
-    sets = daily_sets.of_plan(network, planned, reserved: spared)
-    damaged = set_folders.needing_repair(top, network, sets, untouchable)
-    if damaged.is_empty() { return sets }
-    spared.append(damaged)
-  }
-}
-
-// Gives the detour's days their new folders, and repairs no set that any day leads to. A stand-in
-// is built for such a set, and is deleted like any other once its days have left it.
-fn take_detour(top: io.Folder, network: Network, planned: Plan, linked: [Linked], detour: Detour) {
-  proved require planned.decides_every_day(network)
-  proved require every day in detour.looping { detour.days.has(day) }
-  proved require every day in detour.days {
-    planned.span.has(day) and not routes.is_followed(linked, planned.span, day)
-  }
-
-  // It changes only those days' links, and only to a set that's on the disk and right for the day.
-  claim before day_links.apply_in_turn(_, pending) {
-    any set_folders.provide(_, _, built) returned _ {
-      daily_sets.are_right(network, built, planned.span) and every change in pending {
-        detour.days.has(change.day)
-          and (change.target is none or day_links.is_wanted(built, change.day, change.target))
-      }
-    }
-  }
-
-  claim never uses files except [files.read, set_folders.provide, day_links.apply_in_turn]
-
-  if detour.days.is_empty() { return }
-  stand_ins = sets_sparing(top, network, planned, routes.names_of(linked))
-  set_folders.provide(top, network, stand_ins)
-  day_links.apply_in_turn(top, day_links.relink(detour.looping, []))
-  day_links.apply_in_turn(top, day_links.relink(detour.days, stand_ins))
 }
 
 // `approved` is the saved report, if there is one.
@@ -232,14 +182,14 @@ fn run_apply(dir: Path, approved: List<u8>?, until: time.Date?) -> Plan {
   }
 
   // A detour has the same span and routes, so the same goes for the links that it changes.
-  claim before take_detour(_, _, chosen, known, _) {
+  claim before detours.carry_out(_, _, chosen, known, _) {
     any closed_days.close_before(_, first_day) returned _ {
       chosen.span == Span { first: first_day, until: until?.day_number() }
     } and any routes.of_days(_, _, _) returned found { identical(found, known) }
   }
 
   // A detour can't undo the final links.
-  claim before take_detour(_, _, _, _, _) { day_links.apply never called }
+  claim before detours.carry_out(_, _, _, _, _) { day_links.apply never called }
 
   // A run that's refused for a link has printed nothing.
   claim before io.write_stdout(_) { routes.refuse_if_followed returned _ }
@@ -303,7 +253,7 @@ fn run_apply(dir: Path, approved: List<u8>?, until: time.Date?) -> Plan {
     closed_days.close_before,
     set_folders.provide,
     day_links.sync,
-    take_detour,
+    detours.carry_out,
     day_links.apply,
     sources.shelve,
     set_folders.remove_unused,
@@ -326,7 +276,7 @@ fn run_apply(dir: Path, approved: List<u8>?, until: time.Date?) -> Plan {
     routes.names_after(linked, planned.span)
   }
 
-  sets = sets_sparing(top, network, planned, untouchable)
+  sets = set_folders.sets_sparing(top, network, planned, untouchable)
   changes = day_links.changes(targets, sets, planned.span)
   relinked = Set.of(changes.map(change => change.day))
   detour = detours.find(top, network, sets, linked, relinked, planned.span)
@@ -347,7 +297,7 @@ fn run_apply(dir: Path, approved: List<u8>?, until: time.Date?) -> Plan {
 
   closed_days.close_before(top, planned.span.first)
   day_links.sync(top)
-  take_detour(top, network, planned, linked, detour)
+  detours.carry_out(top, network, planned, linked, detour)
   set_folders.provide(top, network, sets)
   day_links.apply(top, final_links)
   sources.shelve(top, network, planned)

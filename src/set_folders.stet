@@ -4,6 +4,7 @@ import io
 import ./daily_sets { DailySet }
 import ./network { Network }
 import ./outcome { Assignment }
+import ./plan { Plan }
 import ./timetable
 
 pub const folder = "sets"
@@ -68,6 +69,28 @@ pub fn needing_repair(
   }
 
   found
+}
+
+// Returns the plan's sets. One that's named in `untouchable` and needs repair is left as it is, and
+// planned under another name.
+pub fn sets_sparing(
+  top: io.Folder,
+  network: Network,
+  plan: Plan,
+  untouchable: Set<Text>,
+) -> List<DailySet> {
+  proved require plan.decides_every_day(network)
+  claim if succeeds {
+    daily_sets.are_right(network, result, plan.span) and daily_sets.are_shared(network, result)
+  }
+
+  var spared = List<Text>()
+  loop {
+    sets = daily_sets.of_plan(network, plan, reserved: spared)
+    damaged = needing_repair(top, network, sets, untouchable)
+    if damaged.is_empty() { return sets }
+    spared.append(damaged)
+  }
 }
 
 fn discard(top: io.Folder, name: Str) {
