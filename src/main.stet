@@ -5,9 +5,10 @@ import time
 import zone
 import ./calendar { Day, Span }
 import ./closed_days
-import ./daily_sets { DailySet }
-import ./day_links
-import ./detours
+import ./daily_sets
+import ./links/day_links
+import ./links/detours
+import ./links/routes
 import ./network { Network }
 import ./notices
 import ./plan { Plan }
@@ -15,7 +16,6 @@ import ./planning
 import ./preview
 import ./published
 import ./report
-import ./routes { Linked }
 import ./set_folders
 import ./sources
 import ./timetable { Timetable }

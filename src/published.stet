@@ -3,8 +3,8 @@ import io
 import ./calendar { Span }
 import ./daily_sets
 import ./day_folders { DayFolders, Version }
-import ./day_links
-import ./routes
+import ./links/day_links
+import ./links/routes
 import ./set_folders
 
 // Each set's path, by the text of the links that `apply` makes to it.

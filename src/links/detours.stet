@@ -2,13 +2,13 @@
 // meanwhile show trains that are neither its old nor its new ones, so it's moved out of the way
 // first.
 import io
-import ./calendar { Day, Span }
-import ./daily_sets { DailySet }
+import ../calendar { Day, Span }
+import ../daily_sets { DailySet }
+import ../network { Network }
+import ../plan { Plan }
+import ../set_folders
 import ./day_links
-import ./network { Network }
-import ./plan { Plan }
 import ./routes { Linked, Route }
-import ./set_folders
 
 pub data Detour {
   looping: List<Day> = [],  // No order is safe in a loop, so these lose their links first.

@@ -2,8 +2,7 @@
 // may be spelled in any way. It may also lead through other days' links, and change when they do.
 import file_details
 import io
-import system
-import ./calendar { Day, Span }
+import ../calendar { Day, Span }
 import ./day_links { Change }
 
 // Linux gives up on a path after this many links.

@@ -3,9 +3,9 @@
 import file_details
 import io
 import system
-import ./calendar { Day, Span }
-import ./daily_sets { DailySet }
-import ./set_folders
+import ../calendar { Day, Span }
+import ../daily_sets { DailySet }
+import ../set_folders
 
 pub const folder = "days"
 const draft = "days/.draft"
