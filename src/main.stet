@@ -3,23 +3,20 @@ import io
 import system
 import time
 import zone
-import ./calendar { Day, Span }
+import ./apply
+import ./calendar
 import ./closed_days
 import ./daily_sets
 import ./links/day_links
-import ./links/detours
 import ./links/routes
 import ./network { Network }
-import ./notices
 import ./plan { Plan }
 import ./planning
 import ./preview
 import ./published
 import ./report
-import ./set_folders
 import ./sources
 import ./timetable { Timetable }
-import ./wording
 
 // Builds each operating day's folder from the files in DIR/timetables.
 type Command =
@@ -43,8 +40,6 @@ ApplyOptions is cli.Cli { approved as "--approved FILE", until as "--until DATE"
 
 const exit_blocked: u8 = 1
 const exit_failed: u8 = 2
-
-data NotApproved {}
 
 // No `apply` can run until this is dropped.
 data Reading { top: io.Folder, lock: io.Lock, network: Network, plan: Plan }
@@ -95,223 +90,6 @@ fn run_changes(dir: Path, options: PreviewOptions) -> Plan {
   plan
 }
 
-// `approved` is the saved report, if there is one.
-fn run_apply(dir: Path, approved: List<u8>?, until: time.Date?) -> Plan {
-  // Nothing is changed until the sets or the report have been shown, and no print can end the run
-  // unannounced.
-  claim before closed_days.close_before(_, _) { io.write_stdout returned _ }
-  claim never uses Console except [io.write_stdout]
-
-  // A refusal changes nothing, since the record is saved first, and only if the report matches.
-  claim before set_folders.provide(_, _, _) { closed_days.close_before returned _ }
-  claim before closed_days.close_before(_, first_day) {
-    if approved is some(saved) {
-      any report.text(_, reported, _, _, _) returned text {
-        saved.replace("\r\n", "\n") == text.bytes
-          and reported.span == Span { first: first_day, until: until?.day_number() }
-      }
-    }
-  }
-
-  // That report compares the folders, as read under the lock, with the very sets that the days
-  // end up with. Any that are built on the way give each day the same files.
-  claim report.text.calls.size <= 1
-  claim before published.read(_, _, _) { io.Folder.lock returned _ }
-  claim before day_links.apply(_, pending) {
-    if approved is not none {
-      any report.text(_, _, sets, _, _) returned _ {
-        last set_folders.provide(_, _, sets) returned _
-          and every change in pending { day_links.is_wanted(sets, change.day, change.target) }
-      }
-    }
-  }
-
-  claim before set_folders.provide(_, provided, built) {
-    if approved is not none {
-      any report.text(source, reported, _, folders, _) returned _ {
-        identical(source, provided)
-          and daily_sets.are_right(source, built, reported.span)
-          and reported.decides_every_day(source)
-          and any published.read(_, _, span) returned found {
-            span == reported.span and identical(found, folders)
-          }
-      }
-    }
-  }
-
-  // No day is linked until its set is on the disk.
-  claim before day_links.apply(_, _) { set_folders.provide returned _ }
-
-  // No file is shelved until the days are linked.
-  claim before sources.shelve(_, _, _) { day_links.apply returned _ }
-
-  // No link is changed and no file is shelved until the past days are on record as closed.
-  claim before day_links.apply(_, _) { closed_days.close_before returned _ }
-
-  // The links are made right for the files that were read, from the day that was put on record up
-  // to `until`.
-  claim before day_links.apply(_, pending) {
-    any set_folders.provide(_, provided, built) returned _ {
-      any closed_days.close_before(_, first_day) returned _ {
-        span = Span { first: first_day, until: until?.day_number() }
-        daily_sets.are_right(provided, built, span)
-          and daily_sets.are_shared(provided, built)
-          and any sources.load(_) returned files { identical(provided.files, files) }
-          and any day_links.read_targets(_, _) returned current {
-            day_links.make_right(pending, current, built, span)
-          }
-      }
-    }
-  }
-
-  // No link after `until` is made, changed or removed.
-  claim before day_links.apply(_, pending) {
-    if until is some(last) {
-      every change in pending { change.day <= last.day_number() }
-    }
-  }
-
-  // No link is changed that a past or a later day was found to lead through.
-  claim before day_links.apply(_, pending) {
-    any closed_days.close_before(_, first_day) returned _ {
-      any routes.of_days(_, _, _) returned found {
-        span = Span { first: first_day, until: until?.day_number() }
-        every change in pending { not routes.is_followed(found, span, change.day) }
-      }
-    }
-  }
-
-  // A detour has the same span and routes, so the same goes for the links that it changes.
-  claim before detours.carry_out(_, _, chosen, known, _) {
-    any closed_days.close_before(_, first_day) returned _ {
-      chosen.span == Span { first: first_day, until: until?.day_number() }
-    } and any routes.of_days(_, _, _) returned found { identical(found, known) }
-  }
-
-  // A detour can't undo the final links.
-  claim before detours.carry_out(_, _, _, _, _) { day_links.apply never called }
-
-  // A run that's refused for a link has printed nothing.
-  claim before io.write_stdout(_) { routes.refuse_if_followed returned _ }
-
-  // Nothing is changed if `until` is before the first open day.
-  claim before closed_days.close_before(_, first_day) {
-    if until is some(last) { first_day <= last.day_number() }
-  }
-
-  // The days that are closed are those that an earlier run closed, and those that are over now.
-  claim before closed_days.close_before(_, first_day) {
-    any sources.load(_) returned files {
-      any closed_days.first_open(_) returned recorded {
-        any planning.swiss_time() returned now {
-          every day: Day {
-            (day < first_day) == (day < (recorded else day) or plan.is_over(files, day, now))
-          }
-        }
-      }
-    }
-  }
-
-  // No file is shelved if it governs a day that isn't over.
-  claim before sources.shelve(_, shelved_from, chosen) {
-    any sources.load(_) returned files {
-      identical(shelved_from.files, files) and any planning.swiss_time() returned now {
-        every id in chosen.retired {
-          every day: Day {
-            every line: Text {
-              plan.is_over(files, day, now) or not shelved_from.leads(id, line, day)
-            }
-          }
-        }
-      }
-    }
-  }
-
-  // No file is shelved if it has a day after `until` in its calendar.
-  claim before sources.shelve(_, shelved_from, chosen) {
-    every id in chosen.retired {
-      every day: Day {
-        if until is some(last) and day > last.day_number() {
-          not shelved_from.files[id].calendar.has(day)
-        }
-      }
-    }
-  }
-
-  // The sets to keep are read from the links after those have changed.
-  claim before routes.linked_names(_, _) { day_links.apply returned _ }
-  claim before set_folders.remove_unused(_, kept) {
-    any routes.linked_names(_, _) returned names { identical(names, kept) }
-  }
-
-  // A run that succeeds has skipped no step, and there's no other way to the disk.
-  claim if succeeds { day_links.apply returned _ and sources.shelve returned _ }
-  claim never uses files except [
-    files.read,
-    io.Folder.open_to_edit,
-    io.Folder.lock,
-    closed_days.close_before,
-    set_folders.provide,
-    day_links.sync,
-    detours.carry_out,
-    day_links.apply,
-    sources.shelve,
-    set_folders.remove_unused,
-  ]
-
-  top = io.Folder.open_to_edit(dir)
-  _lock = top.lock()
-  network = Network(sources.load(top))
-  planned = planning.plan_run(top, network, none, until)
-  shelf = sources.load_shelf(top)
-
-  home = io.real_path(dir)
-  targets = day_links.read_targets(top, planned.span)
-  linked = routes.of_days(top, home, targets)
-
-  // An approval doesn't cover the days after `until`, so their sets may not be repaired.
-  untouchable = if approved is none {
-    Set<Text>()
-  } else {
-    routes.names_after(linked, planned.span)
-  }
-
-  sets = set_folders.sets_sparing(top, network, planned, untouchable)
-  changes = day_links.changes(targets, sets, planned.span)
-  relinked = Set.of(changes.map(change => change.day))
-  detour = detours.find(top, network, sets, linked, relinked, planned.span)
-  final_links = changes + day_links.relink(detour.days, sets)
-  prove day_links.make_right(final_links, targets, sets, planned.span)
-  routes.refuse_if_followed(linked, planned.span, final_links)
-  prove every day in detour.days { not routes.is_followed(linked, planned.span, day) }
-  if approved is some(saved) {
-    // What's checked and what's published come from one reading of the timetables, under one lock.
-    text = report.text(network, planned, sets, published.read(dir, top, planned.span), shelf)
-    if not report.is_saved_as(text, saved) { fail NotApproved {} }
-    io.write_stdout(text)
-    to_shelve = notices.to_shelve(network, planned)
-    if not to_shelve.is_empty() { io.write_stdout("\n{wording.join(to_shelve)}") }
-  } else {
-    io.write_stdout(preview.text(network, planned, sets, shelf))
-  }
-
-  closed_days.close_before(top, planned.span.first)
-  day_links.sync(top)
-  detours.carry_out(top, network, planned, linked, detour)
-  set_folders.provide(top, network, sets)
-  day_links.apply(top, final_links)
-  sources.shelve(top, network, planned)
-  set_folders.remove_unused(top, routes.linked_names(top, home))
-
-  // This comes last, so that a reader who leaves after the preview can't stop the work halfway.
-  made = changes.count(change => change.target is not none)
-  io.write_stdout(
-    "\nLinked {made.with_noun("day", "days")}, and unlinked {changes.size - made}.\n"
-      + "Shelved {planned.retired.size.with_noun("file", "files")}.\n"
-  )
-  planned
-}
-
 fn run(command: Command) -> Plan {
   match command {
     :preview(dir, options) => run_preview(dir.path(), options)
@@ -319,7 +97,7 @@ fn run(command: Command) -> Plan {
     :apply(dir, options) => {
       // It's read before the lock is taken, since it may be a pipe from `changes`.
       approved = options.approved.map(file => io.read(file.path()))
-      run_apply(dir.path(), approved, options.until)
+      apply.run(dir.path(), approved, options.until)
     }
   }
 }
@@ -330,7 +108,7 @@ fn main() -> u8 {
     message: Text = match e {
       io.Error(failure) => failure.unquoted()
       timetable.Mistake(mistake) => mistake.text()
-      NotApproved(_) => "the changes aren't the ones approved, so nothing was changed"
+      apply.NotApproved(_) => "the changes aren't the ones approved, so nothing was changed"
       routes.WouldFollow(days) => "{calendar.date(days.follower)} leads through the link of "
         + "{calendar.date(days.followed)} and would change with it, so nothing was changed"
       planning.UntilTooEarly(days) =>
