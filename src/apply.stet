@@ -3,10 +3,10 @@ import io
 import time
 import ./calendar { Day, Span }
 import ./closed_days
-import ./daily_sets
-import ./links/day_links
-import ./links/detours
-import ./links/routes
+import ./daily_sets { DailySet }
+import ./links/day_links { Change }
+import ./links/detours { Detour }
+import ./links/routes { Linked }
 import ./network { Network }
 import ./notices
 import ./plan { Plan }
@@ -16,21 +16,65 @@ import ./published
 import ./report
 import ./set_folders
 import ./sources
+import ./timetable { Timetable }
 import ./wording
 
 pub data NotApproved {}
 
-// `approved` is the saved report, if there is one.
-pub fn run(dir: Path, approved: List<u8>?, until: time.Date?) -> Plan {
-  // -- The order of the steps --
+// All that a run has read and decided before it prints or changes anything.
+data Work {
+  network: Network,
+  plan: Plan,
+  shelf: List<Timetable>,
+  sets: List<DailySet>,
+  detour: Detour,
+  home: Text,                 // the folder's real path
+  linked: List<Linked>,       // where the links lead now
+  changes: List<Change>,      // to the links that aren't right yet
+  final_links: List<Change>,  // those changes, and the ones that end the detour
+}
 
-  // A run that's refused for a link has printed nothing.
-  claim before io.write_stdout(_) { routes.refuse_if_followed returned _ }
+// It only reads, and fails if a past or a later day would change with one of the links.
+fn prepare(dir: Path, top: io.Folder, is_approved: Bool, until: time.Date?) -> Work {
+  claim if succeeds { result.detour.is_allowed(result.linked, result.plan.span) }
 
-  // Nothing is changed until the sets or the report have been shown, and no print can end the run
-  // unannounced.
-  claim before closed_days.close_before(_, _) { io.write_stdout returned _ }
-  claim never uses Console except [io.write_stdout]
+  network = Network(sources.load(top))
+  plan = planning.plan_run(top, network, none, until)
+  shelf = sources.load_shelf(top)
+
+  home = io.real_path(dir)
+  targets = day_links.read_targets(top, plan.span)
+  linked = routes.of_days(top, home, targets)
+
+  // An approval doesn't cover the days after `until`, so their sets may not be repaired.
+  untouchable = if is_approved { routes.names_after(linked, plan.span) } else { Set<Text>() }
+  sets = set_folders.sets_sparing(top, network, plan, untouchable)
+
+  changes = day_links.changes(targets, sets, plan.span)
+  relinked = Set.of(changes.map(change => change.day))
+  detour = detours.find(top, network, sets, linked, relinked, plan.span)
+  final_links = changes + day_links.relink(detour.days, sets)
+  prove day_links.make_right(final_links, targets, sets, plan.span)
+  routes.refuse_if_followed(linked, plan.span, final_links)
+  prove every day in detour.days { not routes.is_followed(linked, plan.span, day) }
+  Work { network, plan, shelf, home, linked, sets, changes, detour, final_links }
+}
+
+// What's checked and what's published come from one reading of the timetables, under one lock.
+fn show_if_approved(dir: Path, top: io.Folder, work: Work, saved: [u8]) {
+  folders = published.read(dir, top, work.plan.span)
+  text = report.text(work.network, work.plan, work.sets, folders, work.shelf)
+  if not report.is_saved_as(text, saved) { fail NotApproved {} }
+
+  io.write_stdout(text)
+  to_shelve = notices.to_shelve(work.network, work.plan)
+  if not to_shelve.is_empty() { io.write_stdout("\n{wording.join(to_shelve)}") }
+}
+
+fn publish(top: io.Folder, work: Work) {
+  proved require work.plan.decides_every_day(work.network)
+  proved require work.plan.retires_safely(work.network) and work.plan.retires_fully(work.network)
+  proved require work.detour.is_allowed(work.linked, work.plan.span)
 
   // A detour can't undo the final links.
   claim before detours.carry_out(_, _, _, _, _) { day_links.apply never called }
@@ -44,12 +88,10 @@ pub fn run(dir: Path, approved: List<u8>?, until: time.Date?) -> Plan {
     any routes.linked_names(_, _) returned names { identical(names, kept) }
   }
 
-  // A run that succeeds has skipped no step, and there's no other way to the disk.
+  // If it succeeds, it has linked and shelved. It changes the disk only by these steps.
   claim if succeeds { day_links.apply returned _ and sources.shelve returned _ }
   claim never uses files except [
     files.read,
-    io.Folder.open_to_edit,
-    io.Folder.lock,
     closed_days.close_before,
     set_folders.provide,
     day_links.sync,
@@ -58,6 +100,38 @@ pub fn run(dir: Path, approved: List<u8>?, until: time.Date?) -> Plan {
     sources.shelve,
     set_folders.remove_unused,
   ]
+
+  closed_days.close_before(top, work.plan.span.first)
+  day_links.sync(top)
+  detours.carry_out(top, work.network, work.plan, work.linked, work.detour)
+  set_folders.provide(top, work.network, work.sets)
+  day_links.apply(top, work.final_links)
+  sources.shelve(top, work.network, work.plan)
+  set_folders.remove_unused(top, routes.linked_names(top, work.home))
+}
+
+fn summary(work: Work) -> Text {
+  made = work.changes.count(change => change.target is not none)
+  "Linked {made.with_noun("day", "days")}, and unlinked {work.changes.size - made}.\n"
+    + "Shelved {work.plan.retired.size.with_noun("file", "files")}.\n"
+}
+
+// `approved` is the saved report, if there is one.
+pub fn run(dir: Path, approved: List<u8>?, until: time.Date?) -> Plan {
+  // -- The order of the steps --
+
+  // A run that's refused for a link has printed nothing.
+  claim before io.write_stdout(_) { routes.refuse_if_followed returned _ }
+
+  // Nothing is changed until the sets or the report have been shown, and no print can end the run
+  // unannounced.
+  claim before closed_days.close_before(_, _) { io.write_stdout returned _ }
+  claim never uses Console except [io.write_stdout]
+
+  // A run that succeeds has published once, and there's no other way to the disk.
+  claim if succeeds { publish returned _ }
+  claim publish.calls.size <= 1
+  claim never uses files except [files.read, io.Folder.open_to_edit, io.Folder.lock, publish]
 
   // -- Closed days --
 
@@ -191,53 +265,16 @@ pub fn run(dir: Path, approved: List<u8>?, until: time.Date?) -> Plan {
 
   top = io.Folder.open_to_edit(dir)
   _lock = top.lock()
-  network = Network(sources.load(top))
-  planned = planning.plan_run(top, network, none, until)
-  shelf = sources.load_shelf(top)
-
-  home = io.real_path(dir)
-  targets = day_links.read_targets(top, planned.span)
-  linked = routes.of_days(top, home, targets)
-
-  // An approval doesn't cover the days after `until`, so their sets may not be repaired.
-  untouchable = if approved is none {
-    Set<Text>()
-  } else {
-    routes.names_after(linked, planned.span)
-  }
-
-  sets = set_folders.sets_sparing(top, network, planned, untouchable)
-  changes = day_links.changes(targets, sets, planned.span)
-  relinked = Set.of(changes.map(change => change.day))
-  detour = detours.find(top, network, sets, linked, relinked, planned.span)
-  final_links = changes + day_links.relink(detour.days, sets)
-  prove day_links.make_right(final_links, targets, sets, planned.span)
-  routes.refuse_if_followed(linked, planned.span, final_links)
-  prove every day in detour.days { not routes.is_followed(linked, planned.span, day) }
+  work = prepare(dir, top, approved is not none, until)
   if approved is some(saved) {
-    // What's checked and what's published come from one reading of the timetables, under one lock.
-    text = report.text(network, planned, sets, published.read(dir, top, planned.span), shelf)
-    if not report.is_saved_as(text, saved) { fail NotApproved {} }
-    io.write_stdout(text)
-    to_shelve = notices.to_shelve(network, planned)
-    if not to_shelve.is_empty() { io.write_stdout("\n{wording.join(to_shelve)}") }
+    show_if_approved(dir, top, work, saved)
   } else {
-    io.write_stdout(preview.text(network, planned, sets, shelf))
+    io.write_stdout(preview.text(work.network, work.plan, work.sets, work.shelf))
   }
 
-  closed_days.close_before(top, planned.span.first)
-  day_links.sync(top)
-  detours.carry_out(top, network, planned, linked, detour)
-  set_folders.provide(top, network, sets)
-  day_links.apply(top, final_links)
-  sources.shelve(top, network, planned)
-  set_folders.remove_unused(top, routes.linked_names(top, home))
+  publish(top, work)
 
   // This comes last, so that a reader who leaves after the preview can't stop the work halfway.
-  made = changes.count(change => change.target is not none)
-  io.write_stdout(
-    "\nLinked {made.with_noun("day", "days")}, and unlinked {changes.size - made}.\n"
-      + "Shelved {planned.retired.size.with_noun("file", "files")}.\n"
-  )
-  planned
+  io.write_stdout("\n{summary(work)}")
+  work.plan
 }

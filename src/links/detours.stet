@@ -62,15 +62,18 @@ pub fn find(
   detour
 }
 
+// It moves only days of the span, and none that a past or a later day leads through.
+pub spec fn Detour.is_allowed(self, linked: [Linked], span: Span) -> Bool {
+  every day in @looping { @days.has(day) }
+    and every day in @days { span.has(day) and not routes.is_followed(linked, span, day) }
+}
+
 // Gives the detour's days their new folders, and repairs no set that any day leads to. A stand-in
 // is built for such a set, and is deleted like any other once its days have left it. Days in a
 // loop are unlinked first, which costs them nothing, since they lead to no folder.
 pub fn carry_out(top: io.Folder, network: Network, plan: Plan, linked: [Linked], detour: Detour) {
   proved require plan.decides_every_day(network)
-  proved require every day in detour.looping { detour.days.has(day) }
-  proved require every day in detour.days {
-    plan.span.has(day) and not routes.is_followed(linked, plan.span, day)
-  }
+  proved require detour.is_allowed(linked, plan.span)
 
   // It changes only those days' links, and only to a set that's on the disk and right for the day.
   claim before day_links.apply_in_turn(_, pending) {
