@@ -4,6 +4,7 @@ import time
 import ./calendar { Day, Span }
 import ./closed_days
 import ./daily_sets { DailySet }
+import ./day_end
 import ./links/day_links { Change }
 import ./links/detours { Detour }
 import ./links/routes { Linked }
@@ -141,7 +142,7 @@ pub fn run(dir: Path, approved: List<u8>?, until: time.Date?) -> Plan {
       any closed_days.first_open(_) returned recorded {
         any planning.swiss_time() returned now {
           every day: Day {
-            (day < first_day) == (day < (recorded else day) or plan.is_over(files, day, now))
+            (day < first_day) == (day < (recorded else day) or day_end.is_over(files, day, now))
           }
         }
       }
@@ -244,7 +245,7 @@ pub fn run(dir: Path, approved: List<u8>?, until: time.Date?) -> Plan {
         every id in chosen.retired {
           every day: Day {
             every line: Text {
-              plan.is_over(files, day, now) or not shelved_from.leads(id, line, day)
+              day_end.is_over(files, day, now) or not shelved_from.leads(id, line, day)
             }
           }
         }

@@ -3,9 +3,10 @@ import codec
 import printf
 import sha256
 import ./calendar { Day, Span }
+import ./day_groups { Groups }
 import ./network { Network }
 import ./outcome { Assignment }
-import ./plan { Groups, Plan }
+import ./plan { Plan }
 
 const name_bytes = 8
 
@@ -124,7 +125,9 @@ fn name_of(
     hash.add(digests.get_or_insert_by(each, () => sha256.sha256(extract(network, each))))
   }
 
-  // Two sets hash alike if their files differ only in a part of a name that `extract` replaces.
+  // The name may be reserved, for a damaged set that has to stay as it is. More rarely, another set
+  // has it, since their files differ only in a part of a name that `extract` replaces. Hashing
+  // again gives a name that the next run will find too.
   var digest = hash.digest()
   loop {
     name = codec.hex(digest[..name_bytes])

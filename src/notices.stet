@@ -8,9 +8,9 @@ import ./timetable { Timetable }
 import ./wording { Section, count_of }
 
 pub fn closed_early(plan: Plan) -> List<Section> {
-  if plan.closed.is_empty() { return [] }
-  title = "Closed by an earlier run, {count_of(plan.closed)}:"
-  [Section(title, ["not over yet, but too late for any change"], plan.closed)]
+  if plan.closed_early.is_empty() { return [] }
+  title = "Closed by an earlier run, {count_of(plan.closed_early)}:"
+  [Section(title, ["not over yet, but too late for any change"], plan.closed_early)]
 }
 
 fn clash_row(network: Network, clash: Clash) -> Text {

@@ -1,70 +1,7 @@
-import time
+import ./day_end
 import ./model { Files, SmallDay, SmallFile }
-import ./samples { march, sample }
-
-fn at(day: Int, hour: Int, minute: Int) -> zone.LocalTime {
-  clock = time.TimeOfDay.of(hour, minute, 0) else panic("the test's time is valid")
-  zone.LocalTime { date: calendar.date(march(day)), time: clock }
-}
-
-test "a day lasts until 05:00, or until its last train has arrived" {
-  files = [timetable.parse("sleeper", "priority 0\nruns 2027-03-05\nline NJ\ntrain 1 21:40 09:10")]
-  expect first_remaining_day(files, at(5, 0, 0)) == march(4)
-  expect first_remaining_day(files, at(5, 4, 59)) == march(4)
-  expect first_remaining_day(files, at(5, 5, 0)) == march(5)
-  expect first_remaining_day(files, at(6, 9, 10)) == march(5)
-  expect first_remaining_day(files, at(6, 9, 11)) == march(6)
-}
-
-test "the last train may be on any line of any file, and in any row" {
-  (early, late) = ("train 1 23:00 06:00", "train 2 21:40 09:10")
-  trains = each([early, late], [late, early]).join(each("\n", "\nline X\n"))
-  files = [
-    timetable.parse("a", "priority 9\nruns 2027-03-05\nline NJ"),
-    timetable.parse("b", "priority 0\nruns 2027-03-05\nline NJ\n{trains}"),
-  ]
-  expect first_remaining_day(files, at(6, 9, 10)) == march(5)
-  expect first_remaining_day(files, at(6, 9, 11)) == march(6)
-}
-
-test "days with the same governing files are grouped, whatever is outranked on them" {
-  network = Network([
-    sample("draft", -1, "S2", 2, 2),
-    sample("regular", 0, "S1 S2", 1, 5),
-    sample("works", 20, "S1", 3, 3),
-    sample("extra", 0, "S1", 7, 7),
-  ])
-  groups = group_days(network, Span { first: march(2) })
-  expect groups.map((_, days) => days.map(day => day - march(0))) == [[2, 4, 5], [3], [6], [7]]
-  expect group_days(network, Span { first: march(8) }).is_empty()
-  expect group_days(Network([]), Span { first: march(1) }).is_empty()
-}
-
-fn retired_names(files: List<Timetable>, first: Int) -> List<Text> {
-  Plan(Network(files), march(first)).retired.map(id => files[id].name)
-}
-
-test "a file is retired once it has expired, or is outranked on all its remaining days" {
-  files: List<Timetable> = [
-    sample("regular", 0, "S1 S2", 1, 9),
-    sample("holiday", 10, "S1", 2, 4),
-    sample("works", 20, "S1", 3, 5),
-    sample("next century", 0, "S1", 40_000, 40_000),
-  ]
-  expect retired_names(files, 2).is_empty()
-  expect retired_names(files, each(3, 5)) == ["holiday"]
-  expect retired_names(files, 6) == ["holiday", "works"]
-}
-
-test "a blocked day keeps its outranked files, and a companion with the wrong dates" {
-  files: List<Timetable> = [
-    sample("regular", 0, "S1", 5, 5),
-    sample("works", 20, "S1", 5, 5, requires: "bus"),
-    sample("bus", 20, "EV1", 1, 1),
-    sample("old", 0, "S1", 1, 1),
-  ]
-  expect retired_names(files, 2) == ["old"]
-}
+import ./samples { march, march_at }
+import ./timetable
 
 type World = List<SmallFile> where it.size <= 6
 
@@ -133,7 +70,8 @@ test "the end of a day matches a model, at each train's arrival" (world: World, 
   network = network_of(files, [])
   for minute in [0, 18, 19, 299, 300, 330, 331, 550, 551, 1439] {
     first = model.first_remaining(files, today * 1440 + minute)
-    expect first_remaining_day(network.files, at(today, minute / 60, minute % 60)) == march(first)
+    expect day_end.first_remaining_day(network.files, march_at(today, minute / 60, minute % 60))
+      == march(first)
   }
 
   expect Plan(network, march(today - 1), march(today)).retired.map(id => Int(id))

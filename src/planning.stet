@@ -5,6 +5,7 @@ import tzdata
 import zone
 import ./calendar { Day }
 import ./closed_days
+import ./day_end
 import ./network { Network }
 import ./plan { Plan }
 
@@ -26,7 +27,7 @@ pub fn plan_run(top: io.Folder, network: Network, at: zone.LocalTime?, until: ti
   }
 
   planned =
-    Plan(network, plan.first_remaining_day(network.files, now), first_open, until?.day_number())
+    Plan(network, day_end.first_remaining_day(network.files, now), first_open, until?.day_number())
   span = planned.span
   if span.ends_before(span.first) { fail UntilTooEarly { first_open: span.first } }
   planned

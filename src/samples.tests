@@ -1,5 +1,7 @@
-// Helpers that make timetables for the tests. Their days are in March 2027, which starts on a
-// Monday.
+// Helpers that make timetables and times for the tests. Their days are in March 2027, which starts
+// on a Monday.
+import time
+import zone
 import ./calendar { Calendar, Day, Period, Weekday }
 import ./timetable { Service, Timetable }
 
@@ -26,4 +28,9 @@ pub fn sample(
     companions: requires.words().map(word => "{word}"),
     services: Map.of(lines.words().list(), line => ("{line}", Service {})),
   }
+}
+
+pub fn march_at(day: Int, hour: Int, minute: Int) -> zone.LocalTime {
+  clock = time.TimeOfDay.of(hour, minute, 0) else panic("the test's time is valid")
+  zone.LocalTime { date: calendar.date(march(day)), time: clock }
 }
