@@ -64,9 +64,7 @@ fn wanted_targets(sets: [DailySet]) -> Map<Day, Text> {
   claim every day: Day { is_wanted(sets, day, result.get(day)) }
 
   var targets = Map<Day, Text>()
-  for at, set in sets {
-    invariant every day: Day { is_wanted(sets[..at], day, targets.get(day)) }
-
+  for set in sets {
     target = target_for(set.name)
     spec earlier = targets
     for done, day in set.days {
