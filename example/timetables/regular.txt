@@ -1,6 +1,6 @@
-# Regular service, for the timetable year 2027
+# Regular service
 priority 0
-runs 2026-12-13..2027-12-11
+runs 2127-03-01..2127-03-31
 
 line S1
 train 15101 05:16 05:48 Bern - Thun

@@ -1,7 +1,6 @@
 # Replacement buses for the track renewal
 priority 20
-runs 2027-03-06..2027-03-21 sat,sun
-except 2027-03-14
+runs 2127-03-01..2127-03-31 sat,sun
 
 line EV1
 train 95101 05:38 06:05 Münsingen - Thun

@@ -1,7 +1,6 @@
-# Track renewal beyond Münsingen
+# Track renewal beyond Münsingen, on the weekends
 priority 20
-runs 2027-03-06..2027-03-21 sat,sun
-except 2027-03-14
+runs 2127-03-01..2127-03-31 sat,sun
 requires works-bus.txt
 
 line S1
