@@ -136,6 +136,8 @@ A day is *blocked* if two files tie for one of its lines, or if a file that gove
 
 The exit code is 0 if all is well, 1 if some days are blocked, and 2 for an error. If `apply` is interrupted, run it again. If it was an approved run, and has changed some days already, it needs a new report.
 
+A year of 500 lines and 2,500 files, in which every day is different, takes about 5 seconds to build, and under 2 to report an edit.
+
 After an `apply`, DIR holds these:
 
     timetables/works.txt             your files
@@ -186,37 +188,65 @@ To find this, a day's link is followed through any links inside the folder, up t
 - A path through a folder that you may not search.
 - Links inside a day's folder, or in a subfolder of days/.
 
-## What's proved, and what's tested
+## What's proved
 
-A day is *open* if it isn't over and no earlier run has closed it. Proved, for any timetables:
-- **Calendars.** A file runs on a date exactly if a `runs` period has that date and its weekday, and no `except` period does.
-- **Each day.** Every open day in a calendar, up to any `--until`, is decided. Unless it's blocked, each running line gets exactly one file, which outranks all the others, and each of those files has its companions. A tie for the highest priority blocks its day, and a day is only blocked by a tie or by a companion that doesn't apply.
-- **Companions.** No `requires` row is lost when a file is read.
-- **Night trains.** A day is over once it's 05:00 the next morning and all of its trains are due to have arrived, and not before. That counts every `train` row now in the day's timetable files, but not a train that's only left in its published folder. An arrival that's written earlier than its departure counts as after midnight.
-- **Sharing.** Of the days that one run publishes, two have the same set exactly if the same files govern their lines.
-- **Links.** If `apply` ends without an error, each open day up to any `--until` is linked to its set, or has no link if it's blocked or no line runs. It makes or removes no other dated link.
-- **Up to a date.** With `--until`, `apply` chooses each day's files by the same rules as without it. It makes, changes or removes no later link, and doesn't decide a later day, or count one as blocked. If the date is before the first open day, nothing is changed.
-- **Past days.** No link is changed for a day that's over, or that's before the date in first-open-day. That date never goes back, and is saved before any link or timetable is touched.
-- **The shelf.** No file that's moved governs, or ties for, any line on a day that isn't over, even after `--until`. None has a day after `--until` in its calendar, or is required by a file that has. If `apply` ends without an error, it has moved every other file that governs no open day. Some may stay while a day is blocked, or was closed before it was over. Shelving doesn't delete or replace a file.
-- **Missed files.** The days that are found for a shelved file are exactly the open ones, up to any `--until`, on which it would outrank every timetable for one of its lines. Reading the shelf and printing those days are only tested.
-- **Order.** `apply` has built a set, or found it intact, before it links a day to it. It finishes the links before it shelves, or removes unused sets. Building and removing sets changes nothing outside sets/. `preview` and `changes` only read.
-- **Differences.** Blocked days aside, a line is found changed on exactly the days when its published file differs from its planned one. Taking away the trains that go and adding those that come gives just the new trains, repeats included, and no train both goes and comes.
-- **Approval.** With `--approved`, nothing is changed unless the saved text is the report. That report is made from the very timetables that are then built and the sets that the days end up with, and from folders that were read after the lock was taken. An approval doesn't cover shelving, or stray files in a day's folder, which `apply` deletes without listing them.
+The rules below are proved for any timetables. The proofs start from what was read, and stop at the calls that make a link, remove one or move a file. They suppose that nobody else changes the folder meanwhile. "The run's days" are the open ones, up to any `--until`.
 
-For a past day, or one after `--until`, it's proved that its link stays, and so does any other day's link that it was found to lead through. Following the links is only tested. Its trains can still change if a shared set is repaired, as NOTES.md says.
+**Which file governs a day**
+- A file runs on a date exactly if a `runs` period has that date and its weekday, and no `except` period does.
+- Each of the run's days that's in a calendar is decided. Unless it's blocked, each running line gets exactly one file, which outranks all the others, and each of those files has its companions.
+- A tie for the highest priority blocks its day. A day is only blocked by a tie, or by a companion that doesn't apply.
+- No `requires` row is lost when a file is read.
 
-The proofs start from what was read, and stop at the calls that make a link, remove one or move a file. They suppose that nobody else changes the folder meanwhile. Only tested:
-- That `--until`, `--approved` and `--at` are passed on from the command line, and that `preview` and `changes` deal with the same days as `apply`.
-- The rest of reading: that no timetable file is overlooked, where a row ends, a file's dates, priority, lines and each line's trains, that it has no companions but those it names, the Swiss time, the links that are already there, and that first-open-day reads back as it was saved.
-- What's inside a set's folder, that a set is named by its contents and so is shared with past days, and which sets are still linked and so are kept.
-- Which files a blocked or closed day keeps beyond those that have it in their calendars, and that shelving changes no open day's files.
-- The rest of the report: reading the published folders, working out the planned ones, finding a file's source and trains, and the wording and order of the rows. The whole report is compared with a model in the history below, where no day may be reported as changed straight after an `apply`.
-- That an approved `apply` publishes nothing else if a timetable is edited at any point of its run, or if another `apply` runs at the same time.
-- That past days and those after `--until` keep their sets and trains, and that `apply` refuses just when it has to. Both are compared with a model, on generated tangles of links. That an approved `apply` repairs no set for a later day.
-- The preview's text, the exit code, and what happens if the output fails or isn't read.
-- What's on the disk afterward. It's compared with a model after each run of a generated history, in which files are edited, the clock moves on or back, and runs stop at different dates. Those files have weekdays, exceptions, two companions and night trains.
-- Kills, power cuts, disk errors and two runs at once: each day has its whole old folder or its whole new one, though an interrupted run may leave some days old and some new. The power is also cut at each step over generated tangles of links and damaged sets. NOTES.md has an exception for disks such as NFS.
+**When a day is over**
+- A day is over once it's 05:00 the next morning and all of its trains are due to have arrived, and not before. That counts every `train` row now in the day's timetable files, but not a train that's only left in its published folder.
+- An arrival that's written earlier than its departure counts as after midnight.
 
-Checked on every run: that first-open-day isn't later than today, and that the timetables haven't changed just before any are shelved.
+**What `apply` publishes**
+- If it ends without an error, each of the run's days is linked to its set, or has no link if it's blocked or no line runs. It makes or removes no other dated link.
+- Of the days that one run publishes, two have the same set exactly if the same files govern their lines.
+- It has built a set, or found it intact, before it links a day to it. It finishes the links before it shelves files or removes unused sets.
+- Building and removing sets changes nothing outside sets/. `preview` and `changes` only read.
 
-A year of 500 lines and 2,500 files, in which every day is different, takes about 5 seconds to build, and under 2 to report an edit. NOTES.md has the choices that were made where SPEC.md is silent.
+**Past days, and days after `--until`**
+- No link is changed for a day that's over, or that's before the date in first-open-day. That date never goes back, and is saved before any link or timetable is touched.
+- With `--until`, each day's files are chosen by the same rules as without it. No later link is made, changed or removed, and no later day is decided or counted as blocked. If the date is before the first open day, nothing is changed.
+- If a past or later day was found to lead through another day's link, that link stays too. Following the links is only tested. Such a day's trains can still change if a shared set is repaired, as NOTES.md says.
+
+**The shelf**
+- No file that's shelved governs, or ties for, any line on a day that isn't over, even after `--until`. None has a day after `--until` in its calendar, or is required by a file that has.
+- If `apply` ends without an error, it has shelved every other file that governs no open day. But some may stay while a day is blocked, or was closed before it was over.
+- Shelving doesn't delete or replace a file.
+- The days that are found for a shelved file are exactly those of the run on which it would outrank every timetable for one of its lines. Reading the shelf and printing those days are only tested.
+
+**The report and its approval**
+- Blocked days aside, a line is found changed on exactly the days when its published file differs from its planned one.
+- Taking away the trains that go and adding those that come gives just the new trains, repeats included. No train both goes and comes.
+- With `--approved`, nothing is changed unless the saved text is the report. That report is made from the very timetables that are then built, from the sets that the days end up with, and from folders that were read after the lock was taken.
+
+Two more rules are checked as the program runs: that first-open-day isn't later than today, and that the timetables haven't changed just before any are shelved.
+
+## What's only tested
+
+**Reading**
+- `--until`, `--approved` and `--at` are passed on from the command line, and `preview` and `changes` deal with the same days as `apply`.
+- No timetable file is overlooked, and each row ends where it should. A file has the dates, priority, lines and trains that it gives, and no companions but those that it names.
+- The Swiss time and the existing links are read rightly, and first-open-day reads back as it was saved.
+
+**What ends up on the disk**
+- A set's folder has the right files. It's named by its contents, and so is shared with past days. It's kept for as long as it's linked.
+- Shelving changes no open day's files. A blocked or closed day keeps the right files, beyond those that have it in their calendars.
+- The disk is compared with a model after each run of a generated history, in which files are edited, the clock moves on or back, and runs stop at different dates. Those files have weekdays, exceptions, two companions and night trains.
+- Past and later days keep their sets and trains, and `apply` refuses just when it has to. Both are compared with a model, on generated tangles of links. An approved `apply` repairs no set for a later day.
+
+**The output**
+- The preview's text and the exit code are tested, and so is what happens if the output fails or isn't read.
+- So is the rest of the report: reading the published folders, working out the planned ones, finding a file's source and trains, and the wording and order of the rows. The whole report is compared with a model in the generated histories, where no day may be reported as changed straight after an `apply`.
+
+**When things go wrong**
+- After a kill, a power cut, a disk error or two runs at once, each day has its whole old folder or its whole new one, though an interrupted run may leave some days old and some new. The power is also cut at each step over generated tangles of links and damaged sets. NOTES.md has an exception for disks such as NFS.
+- An approved `apply` publishes nothing else if a timetable is edited at any point of its run, or if another `apply` runs at the same time.
+
+## Where to read more
+
+SPEC.md is the owner's brief. NOTES.md has the rules that must always hold, and the finer rules and limits. In the code, start with src/main.stet and src/apply.stet. The tests that run the whole program are in src/end_to_end/, by subject. To check a change, run `stet prove --thorough` and `stet test --thorough --scripts`.
