@@ -1,61 +1,65 @@
 # Notes
 
+README.md explains the terms. A *later* day is one after `--until`.
+
 ## Rules that must always hold
-1. Each line that runs on a day has exactly one file in that day's folder: the one with the highest priority.
-2. A day on which two files tie for a line gets no folder, and no day is blocked without a reason.
-3. A change never appears without the companions that it requires.
-4. A file that governs a remaining date is never retired, and a retired file is never lost.
-5. A day isn't over while one of its trains is still to run, even after midnight.
-6. Days with the same governing files share one folder.
-7. A dated link leads to a whole folder, even after a crash, and the links of past days are left alone.
-8. Once `apply` has found a day over, that day is closed: no later run changes its link, whatever the files or the clock say.
-9. The report is whole and true. For any open day that isn't blocked or after `--until`, taking its `-` rows from the published trains and adding its `+` rows gives just the trains that `apply` would publish.
-10. With `--approved`, no day's lines or trains change except as the approved report says, even if someone edits a timetable or runs `apply` meanwhile. A refusal changes nothing. The one exception is that it may repair a set that past days share, so that they lose an edit that was made by hand.
-11. Straight after an `apply` that ends without an error, `changes` with the same `--until` reports no day as changed.
-12. With `--until DATE`, each open day up to DATE gets just the lines and trains that it would get without it.
-13. No link after DATE is made, changed or removed. Such a day may be out of date, so rules 1, 2 and 6 hold for it as of the run that last published it.
-14. No shelved file that would govern a day of the run goes unmentioned in the preview or the report.
-15. With `--until`, no file with a later day in its calendar is shelved, and nor is a file that it requires.
-16. No `apply` changes the trains of a past day or one after `--until`, except by repairing a set as below. This holds as far as README.md says that links are followed.
-17. Wherever an `apply` fails or is killed, each open day has its whole old folder or its whole new one. Disks such as NFS are excepted below, and links are followed as for rule 16.
+1. Each line that runs on a day has exactly one file in that day's folder: the one with the highest priority. A day on which two files tie for that gets no folder, and no day is blocked without a reason.
+2. A change never appears without the companions that it requires.
+3. Days with the same governing files share one folder.
+4. A day isn't over while one of its trains is still to run, even after midnight.
+5. No file is shelved if it governs a day that isn't over, has a later day in its calendar, or is required by a file that has a later day. A shelved file is never lost, and the preview and the report mention each one that would govern a day of the run.
+6. Only the run's days change, and each changes whole. No `apply` makes, changes or removes the link of a past or later day, or changes its trains except by repairing a set as below. A day that `apply` has once found over stays closed, whatever the files or the clock say. Wherever a run fails or crashes, each open day has its whole old folder or its whole new one, except on disks such as NFS, as below. All this holds as far as README.md says that links are followed.
+7. With `--until DATE`, each open day up to DATE gets just the lines and trains that it would get without it. A later day may be out of date, so rules 1 and 3 hold for it as of the run that last published it.
+8. The report is whole and true. For any day of the run that isn't blocked, taking its `-` rows from the published trains and adding its `+` rows gives just the trains that `apply` would publish. Straight after an `apply` that ends without an error, `changes` with the same `--until` reports no day as changed.
+9. With `--approved`, no day's lines or trains change except as the approved report says, even if someone edits a timetable or runs `apply` meanwhile, and a refusal changes nothing. There are two exceptions. It may repair a set that past days share, so that they lose an edit that was made by hand. And a day can still change, or lose its set, through a link that README.md says isn't followed.
 
 ## Other rules
-- Timetables are in the format that README.md defines. A departure written as 00:30 is early on its own date, and one for the night after is written 24:30, as in GTFS.
-- A day is blocked if a change's companion doesn't apply. To apply, the companion has to have the day in its own calendar, and govern all of its lines.
+
+### Timetable files
+- Every entry in timetables/ has to be a valid timetable in a plain file, or the run stops before it changes anything. Only names that start with `.` or end with `~` are skipped.
+- `--until` doesn't affect which files are read, so a mistake in a draft for later days stops the run.
+- Rows end with LF or CR LF. Any other line break inside a row, such as a lone CR or U+2028, is a mistake, even in a comment.
+- A line's name has ASCII letters, digits, `-`, `_` and `.`, and doesn't start with `.`. Case is ignored, so `s1` is `S1`.
+- A departure written as 00:30 is early on its own date, and one for the night after is written 24:30, as in GTFS.
+
+### Deciding a day
+- A line runs on a day if any file for it has that day in its calendar. A day on which no line runs has no link, and the preview lists it.
 - A tie below a higher priority doesn't block the day.
-- A day that becomes blocked loses its link, even today. The other days are still built.
-- A date remains until 05:00 Swiss time the next morning, or until the last train in any file for that date has arrived, if that's later.
+- To apply, a companion has to have the day in its own calendar, and govern all of its lines.
+- Without `--until`, days are linked to the end of the last calendar, however far ahead that is.
+
+### Days that are over or closed
 - If yesterday's last train is deleted after 05:00, the day is over at once, and its folder keeps the train. A closure with a higher priority does take it out.
 - A train that's added to a closed day isn't published. The preview and the report say that the day is closed, and the exit code is still 0. No file for that day is shelved until the train has arrived.
-- A base timetable is retired if changes outrank it on all of its remaining dates. If a change is then withdrawn, the base has to be moved back from the shelf.
+- With `--until`, the preview and the report still list the days that were closed before they were over.
+- If first-open-day is later than today, or isn't a date, the run stops with 2 before it changes anything. `--at` ignores a record that's later than its date. Without the file, only the clock and the timetables say which days are past.
+- A clock that jumps ahead is trusted, so `apply` shelves the files that seem to have expired. Move them back before correcting first-open-day, or the next run unlinks their days.
+
+### The shelf
+- A base timetable is retired if changes outrank it on all of its remaining dates.
+- While an open day is blocked, the files that have it in their calendars aren't retired, and nor are the files that they require.
+- A file that's kept only because one with a later day requires it doesn't keep its own companions.
+- If the shelf already has a name, the file is shelved as NAME.2, NAME.3 and so on.
+- Just before shelving, `apply` reads the timetables again. If they've changed, it shelves nothing and exits with 2.
 - Each shelved file is compared with timetables/ alone. A tie doesn't count, and nor do companions, other shelved files or whether the day is blocked. Its section is part of the report, so an approval lapses if that changes.
 - On the shelf, anything but a valid timetable in a plain file is ignored, and no name is skipped, not even one that ends with `~`. A shelf that isn't a real folder counts as empty.
 - A file on the shelf that can't be read stops the run with 2 before it changes anything, since it may be a timetable that would govern.
-- Without `--until`, days are linked to the end of the last calendar, however far ahead that is.
-- `--until` doesn't affect which files are read, so a mistake in a draft for later days stops the run.
-- A file that's kept only because one with a later day requires it doesn't keep its own companions.
-- With `--until`, the preview and the report still list the days that were closed before they were over.
-- A clock that jumps ahead is trusted, so `apply` shelves the files that seem to have expired. Move them back before correcting first-open-day, or the next run unlinks their days.
-- Past days' folders aren't a protected archive. Sets share their read-only files by hard links, so forcing an edit into one can change past days too, and only remaining days are rebuilt.
-- A line runs on a day if any file for it has that day in its calendar. A day on which no line runs has no link, and the preview lists it.
-- Every entry in timetables/ has to be a valid timetable in a plain file, or the run stops before it changes anything. Only names that start with `.` or end with `~` are skipped.
-- Rows end with LF or CR LF. Any other line break inside a row, such as a lone CR or U+2028, is a mistake, even in a comment.
-- A line's name has ASCII letters, digits, `-`, `_` and `.`, and doesn't start with `.`. Case is ignored, so `s1` is `S1`.
-- While a remaining day is blocked, the files that have it in their calendars aren't retired, and nor are the files that they require.
-- If first-open-day is later than today, or isn't a date, the run stops with 2 before it changes anything. `--at` ignores a record that's later than its date. Without the file, only the clock and the timetables say which days are past.
-- If the shelf already has a name, the file is shelved as NAME.2, NAME.3 and so on.
-- Just before shelving, `apply` reads the timetables again. If they've changed, it shelves nothing and exits with 2.
-- A remaining day's set that was changed by hand, or replaced by a file or a link, is rebuilt. The new folder takes its place in one step. On a disk that can't swap two folders, such as NFS, its days have no folder for a moment, or until the next run if that's interrupted.
+
+### Sets and links
+- An open day's set that was changed by hand, or replaced by a file or a link, is rebuilt. The new folder takes its place in one step. On a disk that can't swap two folders, such as NFS, its days have no folder for a moment, or until the next run if that's interrupted.
 - A day that's leaving a set which needs repair, or that leads through a link which will change, gets its new folder first. If that's a damaged set too, the day has a copy under another name until the repair is done, or until the next run if this one is interrupted.
+- `apply --approved --until` doesn't repair a set that later days share. They keep it as it was edited or deleted by hand, and the days up to DATE get a whole one under another name. A plain `apply --until` repairs it in place, for the later days too. Either may repair a set that past days share.
+- Past days' folders aren't a protected archive. Sets share their read-only files by hard links, so forcing an edit into one can change past days too, and only open days are rebuilt.
 - A set is deleted once no link in days/ leads to it, whether straight or through other links. Past links are never deleted, so remove them by hand to free their sets.
-- A real file or folder in the place of a remaining day's link stops `apply` before it changes anything, and stops `changes` too. One after `--until` is ignored.
+- A real file or folder in the place of an open day's link stops `apply` before it changes anything, and stops `changes` too. One after `--until` is ignored.
+- To make an open day's first link counts as changing it, so `apply` also refuses if a past or later day's link waits there for it. `preview` and `changes` don't look for such links.
+
+### The report
+- A published line's file is a plain file with the name that `apply` would give it, such as `S1.txt`. So `s1.txt`, `notes.txt`, a folder and a link are ignored. Its trains are the rows whose first word is `train`.
+- In the report, a line's file differs if any byte does. So trains that were only reordered, or a comment that was added by hand, give a section with no train rows.
+- In a train's row, the report prints a tab as it is. Any other control character, and a byte that isn't UTF-8, is shown as a code such as `\u{1b}`. So that no two rows look alike, a written `\u{` is shown as `\u{5c}u{`.
+- A link that was made by hand counts by where it leads. A set is a real folder in sets/ with a set's name, so a link to any other folder, or one that leaves DIR on its way, gives its day an empty one in the report.
+
+### Output and other runs
 - If the output can't be written, as when its reader has gone, the run says so and exits with 2. `apply` has then changed nothing if it couldn't write the preview or the report, and has finished if only its last rows were lost.
 - A second run on the same folder waits for a running `apply`, even one that's waiting for its output to be read. An unread `preview` or `changes` holds up nobody.
-- In a train's row, the report prints a tab as it is. Any other control character, and a byte that isn't UTF-8, is shown as a code such as `\u{1b}`. So that no two rows look alike, a written `\u{` is shown as `\u{5c}u{`.
-- In the report, a line's file differs if any byte does. So trains that were only reordered, or a comment that was added by hand, give a section with no train rows.
-- A published line's file is a plain file with the name that `apply` would give it, such as `S1.txt`. So `s1.txt`, `notes.txt`, a folder and a link are ignored. Its trains are the rows whose first word is `train`.
-- A link that was made by hand counts by where it leads. A set is a real folder in sets/ with a set's name, so a link to any other folder, or one that leaves DIR on its way, gives its day an empty one in the report.
-- `apply --approved --until` doesn't repair a set that later days share. They keep it as it was edited or deleted by hand, and the days up to DATE get a whole one under another name. A plain `apply --until` repairs it in place, for the later days too. Either may repair a set that past days share.
-- To make an open day's first link counts as changing it, so `apply` also refuses if a past or later day's link waits there for it. `preview` and `changes` don't look for such links.
-- An approval covers the report alone. Files are shelved as usual, though the report doesn't list them.
-- If `apply --approved` is interrupted after it has changed some days, the approved report no longer fits. The rest needs a new report, or a plain `apply`.
